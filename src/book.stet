@@ -1,0 +1,88 @@
+// The running order and the size of its pages, which are all that the committee decides. Numbers,
+// pages and the index are worked out from these, and never stored.
+import json { Json }
+import ./pieces { Piece, max_lines }
+
+pub const min_page_lines = 10
+pub const max_first_page = 9999
+
+pub type PageLines = Int where min_page_lines <= it <= max_lines
+pub type FirstPage = Int where 1 <= it <= max_first_page
+
+pub data PageSetup { page_lines: PageLines = 40, first_page: FirstPage = 1 }
+
+// A section is a run of hymns with one theme. The pieces are frozen so that copies of a book share
+// them.
+pub type Book { pub setup: PageSetup, pub readonly pieces: List<Frozen<Piece>> }
+
+pub Book is Json { is_saved = true }
+
+pub data SplitTheme { theme: Text }
+
+SplitTheme is Shown {
+  fn text(self) -> LogLine { "the hymns on the theme {@theme} aren't together" }
+}
+
+pub fn Book.new(setup: PageSetup = PageSetup {}) -> Book { Book { setup, pieces: [] } }
+
+pub fn Book.from_json(saved: [u8]) -> Book {
+  book = json.decode_saved<Book>(saved)
+  var seen = Set<Text>(), current = ""
+  for piece in book.pieces {
+    theme = piece.theme() else continue
+    if theme != current and not seen.add(theme) { fail SplitTheme { theme } }
+    current = theme
+  }
+
+  book
+}
+
+pub fn Book.to_json(self) -> Text { json.pretty(json.encode(self)) + "\n" }
+
+// Puts a piece at the position `wanted`, or as near to it as keeps each theme together, and returns
+// where it went.
+pub fn Book.insert(edit self, wanted: Size, take piece: Piece) -> Size {
+  require wanted <= @pieces.size
+  claim result <= (old @pieces).size
+  claim @pieces == (old @pieces)[..result] + [Frozen.of(old piece)] + (old @pieces)[result..]
+
+  position = if piece.theme() is some(theme) { @place_for(theme, wanted) } else { wanted }
+  @pieces.insert(position, Frozen.of(piece))
+  position
+}
+
+fn Book.place_for(self, theme: Str, wanted: Size) -> Size {
+  require wanted <= @pieces.size
+  claim result <= @pieces.size
+
+  if @pieces.find_where(piece => piece.theme() == theme) is some(member) {
+    (start, end) = @reach(member, theme)
+    return wanted.clamp(start, end)
+  }
+
+  // A new theme can't begin in the middle of a section, so it waits for the end.
+  previous = @hymn_before(wanted) else return wanted
+  current = @pieces[previous].theme()
+  last = @pieces.find_last_where(piece => piece.theme() == current) else panic("it has a hymn")
+  max(wanted, last + 1)
+}
+
+fn Book.hymn_before(self, position: Size) -> Size? {
+  require position <= @pieces.size
+
+  @pieces[..position].find_last_where(piece => piece is :hymn(_))
+}
+
+// Returns the start and end of the run of pieces around `position` that has no hymn on any other
+// theme. That's the theme's section, along with any readings on either side.
+fn Book.reach(self, position: Size, theme: Str) -> (Size, Size) {
+  require position < @pieces.size
+  claim result.0 <= position < result.1 <= @pieces.size
+
+  var start = position, end = position + 1
+  while start > 0 and may_join(@pieces[start - 1], theme) { start -= 1 }
+  while end < @pieces.size and may_join(@pieces[end], theme) { end += 1 }
+  (start, end)
+}
+
+fn may_join(piece: Piece, theme: Str) -> Bool { (piece.theme() else theme) == theme }

@@ -1,0 +1,62 @@
+import ./samples { Sketch, book_of, has_themes_together, hymn, reading, sketched, titles }
+
+fn two_sections() -> Book {
+  book_of([
+    hymn("a1", 5, "Advent"),
+    hymn("a2", 5, "Advent"),
+    reading("r", 2),
+    hymn("e1", 5, "Easter"),
+    hymn("e2", 5, "Easter"),
+  ])
+}
+
+fn after_insert(wanted: Size, piece: Piece) -> Text {
+  var book = two_sections()
+  _ = book.insert(wanted, piece)
+  titles(book)
+}
+
+test "a hymn goes as near as its section lets it" {
+  expect after_insert(1, hymn("NEW", 5, "Advent")) == "a1 NEW a2 r e1 e2"
+  expect after_insert(5, hymn("NEW", 5, "Advent")) == "a1 a2 r NEW e1 e2"
+  expect after_insert(0, hymn("NEW", 5, "Easter")) == "a1 a2 NEW r e1 e2"
+}
+
+test "a new theme goes between sections" {
+  expect after_insert(0, hymn("NEW", 5, "Lent")) == "NEW a1 a2 r e1 e2"
+  expect after_insert(1, hymn("NEW", 5, "Lent")) == "a1 a2 NEW r e1 e2"
+  expect after_insert(3, hymn("NEW", 5, "Lent")) == "a1 a2 r NEW e1 e2"
+}
+
+test "a reading goes anywhere" {
+  expect after_insert(4, reading("NEW", 1)) == "a1 a2 r e1 NEW e2"
+}
+
+test "themes stay together wherever pieces are put" (additions: List<(u8, Sketch)>) {
+  var book = Book.new()
+  for (place, sketch) in additions {
+    _ = book.insert(Int(place) % (book.pieces.size + 1), sketch.piece("x"))
+    expect has_themes_together(book)
+  }
+}
+
+test "a book reads back as it was saved" (sketches: List<Sketch>, setup: PageSetup) {
+  book = sketched(sketches, setup)
+  expect Book.from_json(book.to_json()) == book
+}
+
+test "a file that was edited badly is refused" {
+  saved = two_sections().to_json()
+  with_tune = `"lines": 5, "tune": {"name": "Slane", "lines": 5}`
+  expect Book.from_json(saved.replace(`"lines": 5`, `"lines": 0`)) fails json.Error { .. }
+  expect Book.from_json(saved.replace(`"lines": 5`, with_tune)) fails json.Error { .. }
+  expect Book.from_json(saved.replace("a1", `\u001b[2J`)) fails json.Error { .. }
+  expect Book.from_json(saved.replace("page_lines", "page_line")) fails json.Error { .. }
+
+  split = Book {
+    setup: PageSetup {},
+    pieces: ["Lent", "Easter", "Lent"].map(theme => Frozen.of(hymn("x", 5, theme))),
+  }
+
+  expect Book.from_json(split.to_json()) fails SplitTheme { theme: "Lent" }
+}

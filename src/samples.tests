@@ -1,0 +1,54 @@
+// Books for the other tests to use.
+import ./book { Book, PageSetup }
+import ./pieces { Hymn, Lines, Piece, Reading, Tune }
+
+pub fn hymn(first_line: Str, lines: Lines, theme: Str = "Praise", tune: Tune? = none) -> Piece {
+  :hymn(Hymn { first_line, theme, lines, tune })
+}
+
+pub fn reading(title: Str, lines: Lines) -> Piece { :reading(Reading { title, lines }) }
+
+// Pages of ten lines, starting on the left.
+pub const small_pages = PageSetup { page_lines: 10, first_page: 2 }
+
+pub fn book_of(pieces: [Piece], setup: PageSetup = small_pages) -> Book {
+  var book = Book.new(setup)
+  for piece in pieces { _ = book.insert(book.pieces.size, piece) }
+  book
+}
+
+pub fn titles(book: Book) -> Text { book.pieces.map(piece => piece.title()).join(" ") }
+
+// These are for generated books. They have few themes and tunes, so that hymns often share them.
+pub type Theme = advent | easter | harvest
+pub type TuneName = hyfrydol | slane
+pub type ShortLines = Int where 1 <= it <= 14
+
+pub type Sketch =
+  | hymn(theme: Theme, words: ShortLines, tune: (TuneName, ShortLines)?)
+  | long_hymn(theme: Theme, words: ShortLines, tune: TuneName)
+  | reading(ShortLines)
+
+pub fn Sketch.piece(self, title: Str) -> Piece {
+  match self {
+    :hymn(theme, words, none) => hymn(title, words, theme.name)
+    :hymn(theme, words, some((tune, lines))) =>
+      hymn(title, words + lines, theme.name, Tune { name: tune.name, lines })
+    :long_hymn(theme, words, tune) =>
+      hymn(title, words * 4 + 3, theme.name, Tune { name: tune.name, lines: 3 })
+    :reading(lines) => reading(title, lines)
+  }
+}
+
+// Each piece gets a different title, and their alphabetical order isn't the book's.
+pub fn sketched(sketches: [Sketch], setup: PageSetup = small_pages) -> Book {
+  var pieces = List<Piece>()
+  for at, sketch in sketches { pieces.push(sketch.piece("{(at + 3) * 7 % 10}-{at}.")) }
+  book_of(pieces, setup)
+}
+
+pub fn has_themes_together(book: Book) -> Bool {
+  var runs = book.pieces.filter_map(piece => piece.theme())
+  runs.dedup()
+  runs.all(theme => runs.count(other => other == theme) == 1)
+}
