@@ -7,7 +7,7 @@ The spec is silent on these. Each says what the program does for now.
 - **Must hymns that share a tune be on opposite pages?** No. The same spread is enough, even the same page.
 - **May a hymn run from a left-hand page onto the right?** Yes, at any line, since nobody has to turn a page.
 - **Does a section need a heading or a new page?** No. Sections run on, and their themes are running heads that take no lines.
-- **What about a hymn that's taller than two pages?** It's laid out with as few turns as it can have, and flagged. It neither borrows a tune nor lends one.
+- **What about a hymn that's taller than two pages?** It's laid out with as few turns as it can have, and flagged. A hymn that crosses a turn neither borrows a tune nor lends one.
 
 ## Rules that must always hold
 1. Nobody turns a page during a hymn that fits on two facing pages.

@@ -14,6 +14,7 @@ pub data Placement {
   number: Size?,  // Readings have none.
   start: Spot,
   lines: Size,
+  tune_from: Size?,  // If its tune is left out, the position of the hymn that prints it.
   first_page: Size,
   last_page: Size,
 }
@@ -43,8 +44,9 @@ pub type Layout { pub readonly book: Book, pub readonly placements: List<Placeme
     }
   }
   claim every placed in @placements { has_true_pages(placed, @book.setup) }
-  // Each piece has room for all of its lines, and begins after the one before it ends.
-  claim every placed in @placements { placed.lines == placed.piece.lines() }
+  // Nothing is left out, except a tune that's printed on the same spread.
+  claim every at, placed in @placements { has_its_tune(placed, @placements[..at], @book.setup) }
+  // Each piece begins after the one before it ends.
   claim every at in 1..@placements.size {
     follows(@placements[at - 1], @placements[at], @book.setup)
   }
@@ -53,6 +55,25 @@ spec fn hymn_count(pieces: [Frozen<Piece>]) -> Int { pieces.count(piece => piece
 
 spec fn is_whole(placed: Placement, setup: PageSetup) -> Bool {
   placed.start.line + placed.lines <= 2 * setup.page_lines
+}
+
+spec fn has_its_tune(placed: Placement, earlier: [Placement], setup: PageSetup) -> Bool {
+  source = placed.tune_from else return placed.lines == placed.piece.lines()
+  source < earlier.size and sings_from(placed, earlier[source], setup)
+}
+
+// Both hymns are wholly on one spread, and the lender is printed in full, with the same tune.
+spec fn sings_from(borrower: Placement, lender: Placement, setup: PageSetup) -> Bool {
+  borrower.piece is :hymn(sung)
+    and sung.tune is some(left_out)
+    and lender.piece is :hymn(printed)
+    and printed.tune is some(shown)
+    and shown.name == left_out.name
+    and borrower.lines == sung.lines - left_out.lines
+    and lender.lines == printed.lines
+    and borrower.start.spread == lender.start.spread
+    and is_whole(borrower, setup)
+    and is_whole(lender, setup)
 }
 
 spec fn has_true_pages(placed: Placement, setup: PageSetup) -> Bool {
@@ -74,6 +95,8 @@ pub fn Layout.of(take book: Book) -> Layout {
 
   var placements = List<Placement>(), hymns: Size = 0
   for piece in book.pieces {
+    invariant every at, placed in placements { has_its_tune(placed, placements[..at], book.setup) }
+
     if piece is :hymn(_) { hymns += 1 }
     number: Size? = if piece is :hymn(_) { hymns } else { none }
     placements.push(place(piece, number, placements, book.setup))
@@ -82,20 +105,55 @@ pub fn Layout.of(take book: Book) -> Layout {
   Layout { book, placements }
 }
 
-// Puts a piece straight after the earlier ones, unless a fresh spread would save a page turn.
 fn place(piece: Frozen<Piece>, number: Size?, earlier: [Placement], setup: PageSetup) -> Placement {
-  free = first_free_spot(earlier, setup)
-  lines = piece.lines()
-  has_extra_turn = turns_during(free.line, lines, setup) > turns_during(0, lines, setup)
-  start = if has_extra_turn { Spot { spread: free.spread + 1, line: 0 } } else { free }
+  (start, lines, tune_from) = choose_place(piece, earlier, setup)
   Placement {
     piece,
     number,
     start,
     lines,
+    tune_from,
     first_page: page_of(start.spread, start.line, setup),
     last_page: page_of(start.spread, start.line + lines - 1, setup),
   }
+}
+
+// A piece goes straight after the earlier ones, unless a fresh spread would save a page turn.
+// Returns where it starts, its height there, and the hymn whose tune it shares.
+fn choose_place(piece: Piece, earlier: [Placement], setup: PageSetup) -> (Spot, Size, Size?) {
+  free = first_free_spot(earlier, setup)
+  lines = piece.lines()
+  if piece.tune() is some(tune)
+      and turns_during(free.line, lines - tune.lines, setup) == 0
+      and find_tune(tune.name, free.spread, earlier, setup) is some(source) {
+    return (free, lines - tune.lines, source)
+  }
+
+  has_extra_turn = turns_during(free.line, lines, setup) > turns_during(0, lines, setup)
+  (if has_extra_turn { Spot { spread: free.spread + 1, line: 0 } } else { free }, lines, none)
+}
+
+// Returns the position of the hymn that prints this tune on the spread that's being filled.
+fn find_tune(name: Str, spread: Size, earlier: [Placement], setup: PageSetup) -> Size? {
+  claim if result is some(source) {
+    source < earlier.size
+      and earlier[source].start.spread == spread
+      and can_lend(earlier[source], name, setup)
+  }
+
+  for at, placed in reverse earlier {
+    if placed.start.spread != spread { break }
+    if can_lend(placed, name, setup) { return at }
+  }
+
+  none
+}
+
+// A hymn that crosses a turn can't lend its tune, since that may be over the page.
+fn can_lend(placed: Placement, tune_name: Str, setup: PageSetup) -> Bool {
+  placed.piece.tune()?.name == tune_name
+    and placed.lines == placed.piece.lines()
+    and placed.start.line + placed.lines <= spread_lines(setup)
 }
 
 fn first_free_spot(earlier: [Placement], setup: PageSetup) -> Spot {
@@ -122,4 +180,9 @@ pub fn Placement.turns(self) -> Int { @last_page / 2 - @first_page / 2 }
 // Returns "12" or "12–13".
 pub fn Placement.page_range(self) -> Text {
   if @first_page == @last_page { "{@first_page}" } else { "{@first_page}–{@last_page}" }
+}
+
+// If this hymn's tune is left out, returns the number of the hymn that prints it.
+pub fn Layout.lender_number(self, placed: Placement) -> Size? {
+  @placements[try placed.tune_from].number
 }

@@ -1,3 +1,4 @@
+import ./pieces { Tune }
 import ./samples { Sketch, book_of, hymn, reading, sketched, small_pages }
 
 // Returns the pages of each hymn, on pages of ten lines.
@@ -30,26 +31,69 @@ test "readings take space but no number" {
   expect layout.placements[1].first_page == 3
 }
 
+fn to_slane(lines: pieces.Lines) -> Piece {
+  hymn("x", lines, tune: Tune { name: "Slane", lines: 4 })
+}
+
+// Returns each piece's height, and the position of the hymn whose tune it shares.
+fn sharing(order: [Piece]) -> List<(Size, Size?)> {
+  Layout.of(book_of(order)).placements.map(placed => (placed.lines, placed.tune_from))
+}
+
+test "a tune is printed once on a spread, whatever comes between its hymns" {
+  expect sharing([to_slane(7), reading("r", 2), to_slane(7), to_slane(12)])
+    == [(7, none), (2, none), (3, 0), (8, 0)]
+}
+
+test "a tune is printed again after a page turn" {
+  expect sharing([to_slane(12), to_slane(12)]) == [(12, none), (8, 0)]
+  expect sharing([to_slane(12), to_slane(13)]) == [(12, none), (13, none)]
+  expect sharing([to_slane(20), to_slane(5)]) == [(20, none), (5, none)]
+}
+
+test "a different tune isn't shared" {
+  other = hymn("y", 6, tune: Tune { name: "Hyfrydol", lines: 4 })
+  expect sharing([to_slane(6), other]) == [(6, none), (6, none)]
+}
+
+test "a hymn that crosses a turn neither lends its tune nor borrows one" {
+  expect sharing([to_slane(22), to_slane(6)]) == [(22, none), (6, none)]
+  expect sharing([to_slane(6), to_slane(22)]) == [(6, none), (22, none)]
+}
+
 type SmallPage = Int where 10 <= it <= 16
 
 // A slow typesetter, which writes down the page that each line of the book is on. It tries a piece
 // at each blank line in turn, until it has no more page turns than its height makes necessary.
-fn typeset(book: Book) -> List<(Int, Int)> {
+// Returns each piece's first page, last page and height.
+fn typeset(book: Book) -> List<(Int, Int, Int)> {
   var page_of_line = List<Int>()
   for page in 0..(book.pieces.size + 1) * 10 {
     page_of_line.grow_by(book.setup.page_lines, book.setup.first_page + page)
   }
 
-  var ranges = List<(Int, Int)>(), next = 0
+  // Each tune that's printed, with the right-hand page of its spread.
+  var printed = Set<(Text, Int)>(), places = List<(Int, Int, Int)>(), next = 0
   for piece in book.pieces {
-    lines = piece.lines()
+    var lines: Int = piece.lines()
+    if piece is :hymn(sung)
+        and sung.tune is some(tune)
+        and printed.has((tune.name, page_of_line[next] | 1))
+        and turns_in(page_of_line[next..next + lines - tune.lines]) == 0 {
+      lines -= tune.lines
+    }
+
     needed = (lines - 1) / (2 * book.setup.page_lines)
     while turns_in(page_of_line[next..next + lines]) > needed { next += 1 }
-    ranges.push((page_of_line[next], page_of_line[next + lines - 1]))
+    if needed == 0 and piece.tune() is some(tune) {
+      printed.add((tune.name, page_of_line[next] | 1))
+    }
+
+    places.push((page_of_line[next], page_of_line[next + lines - 1], lines))
     next += lines
   }
 
-  ranges
+  places
 }
 
 // A page is turned on going from an odd page to the next.
@@ -68,6 +112,8 @@ test "it agrees with a slow typesetter" (
   first_page: book.FirstPage,
 ) {
   layout = Layout.of(sketched(sketches, PageSetup { page_lines, first_page }))
-  ranges = layout.placements.map(placed => (Int(placed.first_page), Int(placed.last_page)))
-  expect ranges == typeset(layout.book)
+  places = layout.placements.map(
+    placed => (Int(placed.first_page), Int(placed.last_page), Int(placed.lines))
+  )
+  expect places == typeset(layout.book)
 }

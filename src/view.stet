@@ -8,6 +8,7 @@ const order_columns = [
   ui.TableColumn { title: "No.", width: :fixed(5), align: :right },
   ui.TableColumn { title: "First line" },
   ui.TableColumn { title: "Theme", width: :percent(16) },
+  ui.TableColumn { title: "Tune", width: :percent(20) },
   ui.TableColumn { title: "Lines", width: :fixed(5), align: :right },
   ui.TableColumn { title: "Pages", width: :fixed(9), align: :right },
 ]
@@ -31,9 +32,16 @@ fn order_cell(layout: Layout, at: Size, column: Size) {
     0 => if placed.number is some(number) { "{number}" } else { "¶" }
     1 => placed.piece.title()
     2 => placed.piece.theme() else "(reading)"
-    3 => "{placed.lines}"
+    3 => tune_text(layout, at)
+    4 => "{placed.lines}"
     else => placed.page_range()
   }
 
   ui.label(text, style: Style { italic: placed.number is none }, align: order_columns[column].align)
+}
+
+fn tune_text(layout: Layout, at: Size) -> Text {
+  placed = layout.placements[at]
+  tune = placed.piece.tune() else return ""
+  if layout.lender_number(placed) is some(number) { "♪{number} {tune.name}" } else { tune.name }
 }
