@@ -3,6 +3,7 @@ import extra/term_ui as ui
 import extra/tui { Style }
 import ./app { App }
 import ./layout { Layout }
+import ./strip
 
 const order_columns = [
   ui.TableColumn { title: "No.", width: :fixed(5), align: :right },
@@ -14,7 +15,9 @@ const order_columns = [
 ]
 
 pub fn show(edit app: App) {
-  layout = app.layout
+  ui.label(app.edition.summary(), style: Style { bold: true })
+  ui.canvas(height: :percent(42), (edit frame) => strip.draw(edit frame, app.edition, app.selected))
+  layout = app.edition.layout
   app.selected = ui.table_list(
     "order",
     order_columns,
