@@ -1,9 +1,83 @@
 // The state of the interface, and what the user can do to it. It knows nothing of keys or files.
-import ./book { Book }
+import ./book { Book, Direction }
 import ./edition { Edition }
+import ./layout { Placement }
 
-// The event loop copies this at every key, so the edition is frozen. `selected` is a position in
-// the running order, or 0 while that's empty.
-pub data App { edition: Frozen<Edition>, selected: Size = 0 }
+// How things stood when a piece was picked up.
+data Origin { edition: Frozen<Edition>, selected: Size }
+
+// The event loop copies this at every key, so editions are frozen.
+pub type App {
+  pub readonly edition: Frozen<Edition>,
+  // A position in the running order, or 0 while that's empty.
+  pub readonly selected: Size = 0,
+  origin: Origin? = none,
+  // A message for the status line, until the next key.
+  pub notice: Text = "",
+}
 
 pub fn App.new(take book: Book) -> App { App { edition: Frozen.of(Edition.of(book)) } }
+
+pub fn App.book(self) -> read Book { @edition.layout.book }
+
+pub fn App.current(self) -> read Placement? { @edition.layout.placements.get(@selected) }
+
+fn App.show(edit self, take book: Book, selected: Size) {
+  @edition = Frozen.of(Edition.of(book))
+  @selected = selected
+}
+
+// Selects a position. A piece that's being carried comes along, as far as it may.
+pub fn App.go_to(edit self, position: Size) {
+  if position == @selected { return }
+  if not @is_carrying() {
+    @selected = position
+    return
+  }
+
+  var book = copy @book()
+  reached = book.move(@selected, position)
+  if reached != position { @notice = "A hymn stays in its section." }
+  @show(book, reached)
+}
+
+// Goes to the first piece that starts on the previous spread, or on the next.
+pub fn App.turn_page(edit self, direction: Direction) {
+  spread = @current()?.start.spread else return
+  placements = @edition.layout.placements
+  neighbor = match direction {
+    :earlier => placements.last_where(placed => placed.start.spread < spread)
+    :later => placements.first_where(placed => placed.start.spread > spread)
+  }
+
+  wanted = neighbor?.start.spread else return
+  @go_to(placements.partition_point(placed => placed.start.spread < wanted))
+}
+
+pub fn App.is_carrying(self) -> Bool { @origin is not none }
+
+pub fn App.pick_up(edit self) {
+  if @current() is not none { @origin = Origin { edition: @edition, selected: @selected } }
+}
+
+pub fn App.put_down(edit self) { @origin = none }
+
+pub fn App.put_back(edit self) {
+  origin = @origin.take() else return
+  (@edition, @selected) = (origin.edition, origin.selected)
+}
+
+// How many more lines are wasted than when the piece was picked up. It's negative for a saving.
+pub fn App.extra_waste(self) -> Int? {
+  @edition.wasted_lines() - (try @origin).edition.wasted_lines()
+}
+
+pub fn App.move_section(edit self, direction: Direction) {
+  if @current() is none { return }
+  var book = copy @book()
+  if book.move_section(@selected, direction) is some(position) {
+    @show(book, position)
+  } else {
+    @notice = "There's no section to swap with."
+  }
+}

@@ -17,6 +17,8 @@ pub type Book { pub setup: PageSetup, pub readonly pieces: List<Frozen<Piece>> }
 
 pub Book is Json { is_saved = true }
 
+pub type Direction = earlier | later
+
 pub data SplitTheme { theme: Text }
 
 SplitTheme is Shown {
@@ -49,6 +51,70 @@ pub fn Book.insert(edit self, wanted: Size, take piece: Piece) -> Size {
   position = if piece.theme() is some(theme) { @place_for(theme, wanted) } else { wanted }
   @pieces.insert(position, Frozen.of(piece))
   position
+}
+
+// Returns the first and last positions that a piece can move to. A hymn stays in its section.
+pub fn Book.move_range(self, position: Size) -> (Size, Size) {
+  require position < @pieces.size
+  claim result.0 <= position <= result.1 < @pieces.size
+
+  theme = @pieces[position].theme() else return (0, @pieces.size - 1)
+  (start, end) = @reach(position, theme)
+  (start, end - 1)
+}
+
+// Moves a piece as far toward `wanted` as it may go, and returns its new position.
+pub fn Book.move(edit self, from: Size, wanted: Size) -> Size {
+  require from < @pieces.size
+  claim is_permutation(@pieces, old @pieces)
+  claim result < @pieces.size and @pieces[result] == (old @pieces)[from]
+
+  (first, last) = @move_range(from)
+  to = wanted.clamp(first, last)
+  piece = @pieces.remove(from)
+  @pieces.insert(to, piece)
+  to
+}
+
+// Swaps the section that holds `position` with its neighbor, and returns where that piece went.
+// Returns none if there's no neighbor on that side.
+pub fn Book.move_section(edit self, position: Size, direction: Direction) -> Size? {
+  require position < @pieces.size
+  claim is_permutation(@pieces, old @pieces)
+
+  (start, end) = try @section_at(position)
+  match direction {
+    :earlier => {
+      (previous_start, _) = try @section_at(try Size.of(start - 1))
+      swap_runs(edit @pieces, previous_start, start, end)
+      position - (start - previous_start)
+    }
+    :later => {
+      if end == @pieces.size { return none }
+      (_, next_end) = try @section_at(end)
+      swap_runs(edit @pieces, start, end, next_end)
+      position + (next_end - end)
+    }
+  }
+}
+
+fn swap_runs(edit pieces: List<Frozen<Piece>>, start: Size, middle: Size, end: Size) {
+  require start <= middle <= end <= pieces.size
+  claim is_permutation(pieces, old pieces)
+
+  pieces = pieces[..start] + pieces[middle..end] + pieces[start..middle] + pieces[end..]
+}
+
+// A section runs from its first hymn to the next section's, so a reading goes with the hymn before
+// it. Readings at the very front of the book are in no section.
+fn Book.section_at(self, position: Size) -> (Size, Size)? {
+  require position < @pieces.size
+
+  member = try @hymn_before(position + 1)
+  theme = @pieces[member].theme() else panic("a hymn has a theme")
+  var (start, end) = @reach(member, theme)
+  while @pieces[start] is :reading(_) { start += 1 }
+  (start, end)
 }
 
 fn Book.place_for(self, theme: Str, wanted: Size) -> Size {

@@ -40,6 +40,49 @@ test "themes stay together wherever pieces are put" (additions: List<(u8, Sketch
   }
 }
 
+fn after_move(from: Size, wanted: Size) -> Text {
+  var book = two_sections()
+  _ = book.move(from, wanted)
+  titles(book)
+}
+
+test "a hymn moves within its section, and a reading moves anywhere" {
+  expect after_move(0, 1) == "a2 a1 r e1 e2"
+  expect after_move(0, 4) == "a2 r a1 e1 e2"
+  expect after_move(4, 0) == "a1 a2 e2 r e1"
+  expect after_move(2, 0) == "r a1 a2 e1 e2"
+  expect after_move(2, 99) == "a1 a2 e1 e2 r"
+}
+
+test "a section moves with the readings that follow its hymns" {
+  var book = two_sections()
+  _ = book.insert(0, reading("preface", 3))
+  expect book.move_section(0, each(Direction.all)) is none
+  expect book.move_section(1, :earlier) is none and book.move_section(5, :later) is none
+  expect book.move_section(3, :later) == 5 and titles(book) == "preface e1 e2 a1 a2 r"
+  expect book.move_section(4, :earlier) == 2 and titles(book) == "preface a1 a2 r e1 e2"
+}
+
+type Shuffle = piece(from: u8, to: u8) | section(at: u8, direction: Direction)
+
+test "themes stay together however things are moved" (
+  first: Sketch,
+  rest: List<Sketch>,
+  shuffles: List<Shuffle>,
+) {
+  var book = sketched([first] + rest)
+  size = book.pieces.size
+  for shuffle in shuffles {
+    before = copy book.pieces
+    (from, to) = match shuffle {
+      :piece(from, to) => (from % size, book.move(from % size, to % size))
+      :section(at, direction) => (at % size, book.move_section(at % size, direction) else at % size)
+    }
+
+    expect has_themes_together(book) and book.pieces[to] == before[from]
+  }
+}
+
 test "a book reads back as it was saved" (sketches: List<Sketch>, setup: PageSetup) {
   book = sketched(sketches, setup)
   expect Book.from_json(book.to_json()) == book

@@ -14,19 +14,58 @@ const order_columns = [
   ui.TableColumn { title: "Pages", width: :fixed(9), align: :right },
 ]
 
+// This runs several times for each key, so it changes the state only inside a handler.
 pub fn show(edit app: App) {
+  ui.intercept_keys(_ => {
+    app.notice.clear()
+    false
+  })
+
   ui.label(app.edition.summary(), style: Style { bold: true })
   ui.canvas(height: :percent(42), (edit frame) => strip.draw(edit frame, app.edition, app.selected))
+  running_order(edit app)
+  if app.is_carrying() { carrying_keys(edit app) } else { browsing_keys(edit app) }
+  if ui.is_pressed(:left) { app.turn_page(:earlier) }
+  if ui.is_pressed(:right) { app.turn_page(:later) }
+  if ui.is_pressed(:char('q'), help: "quit") { ui.quit() }
+  status_line(app)
+  ui.key_help()
+}
+
+fn browsing_keys(edit app: App) {
+  if ui.is_pressed(:char(' '), help: "pick up") { app.pick_up() }
+  if ui.is_pressed(:char('[')) { app.move_section(:earlier) }
+  if ui.is_pressed(:char(']')) { app.move_section(:later) }
+}
+
+fn carrying_keys(edit app: App) {
+  if ui.is_pressed(:char(' '), help: "put down") or ui.is_pressed(:enter) { app.put_down() }
+  if ui.is_pressed(:escape, help: "put back") { app.put_back() }
+}
+
+fn status_line(app: App) {
+  if not app.notice.is_empty() { return ui.label(app.notice, style: Style { color: :yellow }) }
+  extra = app.extra_waste() else return ui.label("")
+  lines = extra.abs().with_noun("line", "lines")
+  (effect, color) = match extra.sign() {
+    0 => ("makes no difference to the waste", tui.Color.cyan)
+    1 => ("wastes {lines} more", tui.Color.red)
+    else => ("saves {lines}", tui.Color.green)
+  }
+
+  ui.label("Move it with the arrows. Here it {effect}.", style: Style { color, bold: true })
+}
+
+fn running_order(edit app: App) {
   layout = app.edition.layout
-  app.selected = ui.table_list(
+  position = ui.table_list(
     "order",
     order_columns,
     layout.placements.size,
     app.selected,
     (at, column) => order_cell(layout, at, column),
   )
-  if ui.is_pressed(:char('q'), help: "quit") { ui.quit() }
-  ui.key_help()
+  app.go_to(position)
 }
 
 fn order_cell(layout: Layout, at: Size, column: Size) {

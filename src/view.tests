@@ -1,10 +1,89 @@
 // A Session runs the view with no terminal.
-import ./samples { book_of, hymn, reading }
+import ./book { Book }
+import ./pieces { Tune }
+import ./samples { book_of, hymn, reading, titles }
+
+const up = "\x1b[A"
+const down = "\x1b[B"
+const right = "\x1b[C"
+const left = "\x1b[D"
+const end = "\x1b[F"
+const escape = "\x1b"
+
+type Desk { app: App, session: ui.Session, rows: List<Text> = [] }
+
+// On spreads of 20 lines, this is Come | Wake, Hark | Rise, Psalm, and it wastes 8 lines and
+// then 1.
+fn sample() -> Book {
+  helmsley = Tune { name: "Helmsley", lines: 4 }
+  book_of([
+    hymn("Come", 12, "Advent", helmsley),
+    hymn("Wake", 9, "Advent"),
+    hymn("Hark", 10, "Advent", helmsley),
+    hymn("Rise", 13, "Easter"),
+    reading("Psalm", 3),
+  ])
+}
+
+fn Desk.new(take book: Book) -> Desk {
+  var desk = Desk { app: App.new(book), session: ui.Session.new((80, 24)) }
+  desk.render()
+  desk
+}
+
+// Keeps the screen's rows, with each run of spaces as one.
+fn Desk.render(edit self) {
+  frame = @session.render((edit provider) => with ui.View = edit provider { show(edit @app) })
+  @rows = frame.text().lines().map(row => row.words().list().join(" "))
+}
+
+fn Desk.press(edit self, keys: Str) {
+  @session.send_keys(keys)
+  @render()
+}
+
+fn Desk.shows(self, text: Str) -> Bool { @rows.any(row => row.contains(text)) }
+
+fn Desk.order(self) -> Text { titles(@app.book()) }
+
+fn after(keys: Str) -> Desk {
+  var desk = Desk.new(sample())
+  desk.press(keys)
+  desk
+}
 
 test "the screen lists the running order, with numbers and pages" {
-  var app = App.new(book_of([hymn("Abide with me", 12), reading("Psalm 117", 3)]))
-  var session = ui.Session.new((80, 24))
-  frame = session.render((edit provider) => with ui.View = edit provider { show(edit app) })
-  rows = frame.text().lines().map(row => row.words().list().join(" "))
-  expect rows.has("1 Abide with me Praise 12 2–3") and rows.has("¶ Psalm 117 (reading) 3 3")
+  desk = after("")
+  expect desk.shows("4 hymns, 6 pages, 9 lines wasted, 0 tunes shared")
+  expect desk.shows("1 Come Advent Helmsley 12 2–3") and desk.shows("¶ Psalm (reading) 3 7")
+}
+
+test "carrying a hymn renumbers the book as it goes, and says what that saves" {
+  desk = after("{down} {down}")
+  expect desk.shows("2 Hark Advent ♪1 Helmsley 6 3") and desk.shows("3 Wake Advent 9 4")
+  expect desk.shows("Here it wastes 4 lines more.")
+  expect after("{end} {up}{up}{up}").shows("Here it saves 3 lines.")
+}
+
+test "Space leaves a piece where it was carried, and Esc puts it back" {
+  expect after(" {down} {down}").order() == "Wake Come Hark Rise Psalm"
+  desk = after(" {down}{down}{escape}")
+  expect desk.app.book() == sample() and desk.app.selected == 0
+}
+
+test "a hymn that's carried stops at the end of its section" {
+  desk = after(" {end}")
+  expect desk.order() == "Wake Hark Come Rise Psalm" and desk.app.selected == 2
+  expect desk.shows("A hymn stays in its section.")
+}
+
+test "Left and Right go a spread at a time" {
+  expect after(right).app.selected == 1 and after(right.repeat(5)).app.selected == 3
+  expect after(end + left).app.selected == 1 and after(left).app.selected == 0
+}
+
+test "the brackets move a whole section" {
+  expect after("]").order() == "Rise Psalm Come Wake Hark" and after("]").app.selected == 2
+  expect after("][").app.book() == sample()
+  expect after("[").shows("There's no section to swap with.")
 }
