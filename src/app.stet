@@ -14,6 +14,7 @@ pub type App {
   origin: Origin? = none,
   // A message for the status line, until the next key.
   pub notice: Text = "",
+  pub save_failure: Text? = none,
 }
 
 pub fn App.new(take book: Book) -> App { App { edition: Frozen.of(Edition.of(book)) } }

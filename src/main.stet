@@ -7,24 +7,35 @@ import screen_io { ScreenIo }
 import terminal
 import extra/term_ui as ui
 import ./app { App }
-import ./store
+import ./store { Store }
 import ./view
 
-// Puts the hymnal in FOLDER in order.
+// Puts the hymnal in FOLDER in order, and saves it as it changes. The folder is made if it's new.
 data Options { folder: cli.File }
 
 Options is cli.Cli { folder as "FOLDER" }
+
+const save_interval = 500ms
 
 // How long the program has to finish after a signal such as SIGTERM.
 const time_to_stop = 5s
 
 type Failure { message: LogLine }
+type State { app: App, store: Store }
+
+// The meeting can go on after a failure, which stays on the screen until a save works.
+fn autosave(folder: Path, edit state: State) {
+  if not ui.every("save", save_interval) { return }
+  state.app.save_failure = none
+  state.store.save_changes(folder, state.app.edition) catch e { state.app.save_failure = "{e}" }
+}
 
 // Takes over the terminal, runs the view until it ends, and then puts the terminal back.
-fn run_on_screen(edit app: App) -> ui.Ending {
+fn run_on_screen(folder: Path, edit state: State) -> ui.Ending {
   (ending, received) = terminal.full_screen(time_to_stop, screen => with ScreenIo = screen.io() {
-    ui.run(edit app, (edit draft, edit provider) => with ui.View = edit provider {
-      view.show(edit draft)
+    ui.run(edit state, (edit draft, edit provider) => with ui.View = edit provider {
+      autosave(folder, edit draft)
+      view.show(edit draft.app)
     })
   }) catch e {
     fail Failure { message: "can't use the terminal: {e}" }
@@ -36,12 +47,27 @@ fn run_on_screen(edit app: App) -> ui.Ending {
 }
 
 fn run(options: Options) -> ui.Ending {
-  book = store.load(options.folder.path()) catch e {
+  folder = options.folder.path()
+  _lock = store.lock(folder) catch e {
+    if e.reason is :busy {
+      fail Failure { message: "that book is already open in another window" }
+    }
+
+    fail Failure { message: "can't open the folder: {e}" }
+  }
+
+  (book, opened) = store.load(folder) catch e {
     fail Failure { message: "can't read {store.book_file}: {e}" }
   }
 
-  var app = App.new(book)
-  run_on_screen(edit app)
+  var state = State { app: App.new(book), store: opened }
+  ending = run_on_screen(folder, edit state)
+  state.store.save_changes(folder, state.app.edition) catch e {
+    Console.print(state.app.book().to_json())
+    fail Failure { message: "can't save, so {store.book_file} is printed above: {e}" }
+  }
+
+  ending
 }
 
 fn main() -> u8 {

@@ -1,13 +1,22 @@
 // These tests run the real main on a simulated machine.
 import extra/tui
 import server/scenarios {
-  HostProcess, becomes_true, read_file, run_command, start_command, write_file,
+  HostProcess, becomes_true, power_loss, read_file, run_command, set_disk_fault, start_command,
+  wait, write_file,
 }
-import ./samples { book_of, hymn }
+import ./book { Book }
+import ./samples { book_of, hymn, titles }
 
 with scenarios
 
 const book_path = "ours/book.json"
+const original = "Abide with me Be thou my vision"
+const swapped = "Be thou my vision Abide with me"
+const swap_keys = " \x1b[B "
+
+fn saved_order() -> Text {
+  titles(Book.from_json(read_file(book_path) else panic("no book")))
+}
 
 fn with_book(scene: fn()) {
   saved = book_of([hymn("Abide with me", 12), hymn("Be thou my vision", 14)]).to_json()
@@ -39,11 +48,11 @@ test "it shows the book in the folder, until q is pressed" {
   })
 }
 
-test "Ctrl-C isn't a success" {
+test "Ctrl-C isn't a success, but the work is saved" {
   with_book(() => {
     program = start_hymnal()
-    program.type_text("\x03")
-    expect program.wait_for_exit(5s) == 130
+    program.type_text("{swap_keys}\x03")
+    expect program.wait_for_exit(5s) == 130 and saved_order() == swapped
   })
 }
 
@@ -60,5 +69,82 @@ test "it says so if there's no terminal" {
   with_book(() => {
     ended = run_command("ours")
     expect ended.exit_code == 1 and ended.stderr.contains("can't use the terminal")
+  })
+}
+
+test "a new folder starts an empty book" {
+  with_book(() => {
+    quit(start_hymnal("new"))
+    expect read_file("new/book.json") == Book.new().to_json()
+  })
+}
+
+test "a change is saved within a second, and outlasts a power cut" {
+  with_book(() => {
+    start_hymnal().type_text(swap_keys)
+    wait(1s)
+    power_loss()
+    expect saved_order() == swapped
+  })
+}
+
+test "the work is saved when the terminal hangs up or the program is told to stop" {
+  with_book(() => {
+    program = start_hymnal()
+    program.type_text(swap_keys)
+    wait(50ms)
+    program.signal(each(:hup, :term))
+    expect program.wait_for_exit(10s) is not none and saved_order() == swapped
+  })
+}
+
+test "a full disk is shown until a save works" {
+  with_book(() => {
+    program = start_hymnal()
+    set_disk_fault(:full)
+    program.type_text(swap_keys)
+    expect becomes_true(2s, () => screen(program).contains("Not saved"))
+    expect saved_order() == original
+
+    set_disk_fault(:ok)
+    expect becomes_true(2s, () => not screen(program).contains("Not saved"))
+    expect saved_order() == swapped
+  })
+}
+
+test "a book that can't be saved at the end is printed" {
+  with_book(() => {
+    program = start_hymnal()
+    set_disk_fault(:full)
+    program.type_text("{swap_keys}q")
+    expect program.wait_for_exit(5s) == 1
+    expect program.stdout().contains(`"first_line": "Be thou my vision"`)
+  })
+}
+
+test "a second copy can't open the same book until the first has quit" {
+  with_book(() => {
+    first = start_hymnal()
+    second = start_command("ours", has_terminal: true)
+    first.type_text(swap_keys)
+    expect second.wait_for_exit(5s) == 1 and screen(second).contains("already open")
+    quit(first)
+    quit(start_hymnal())
+    expect saved_order() == swapped
+  })
+}
+
+test "whatever fails, the book is the old one or the new, and the new after a clean exit" {
+  with_book(() => {
+    var exit_code: Int? = none
+    simulate(() => {
+      program = start_command("ours", has_terminal: true)
+      wait(100ms)
+      program.type_text("{swap_keys}q")
+      exit_code = program.wait_for_exit(1m)
+    })
+
+    power_loss()
+    expect saved_order() == swapped or (exit_code != 0 and saved_order() == original)
   })
 }

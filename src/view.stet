@@ -22,6 +22,10 @@ pub fn show(edit app: App) {
   })
 
   ui.label(app.edition.summary(), style: Style { bold: true })
+  if app.save_failure is some(reason) {
+    ui.label("Not saved: {reason}", style: Style { color: :red, bold: true, reverse: true })
+  }
+
   ui.canvas(height: :percent(42), (edit frame) => strip.draw(edit frame, app.edition, app.selected))
   running_order(edit app)
   if app.is_carrying() { carrying_keys(edit app) } else { browsing_keys(edit app) }
