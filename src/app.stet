@@ -6,12 +6,17 @@ import ./layout { Placement }
 // How things stood when a piece was picked up.
 data Origin { edition: Frozen<Edition>, selected: Size }
 
-// The event loop copies this at every key, so editions are frozen.
+// A step of the undo history.
+data Version { book: Frozen<Book>, selected: Size }
+
+// The event loop copies this at every key, so editions and books are frozen.
 pub type App {
   pub readonly edition: Frozen<Edition>,
   // A position in the running order, or 0 while that's empty.
   pub readonly selected: Size = 0,
   origin: Origin? = none,
+  past: List<Version> = [],
+  undone: List<Version> = [],
   // A message for the status line, until the next key.
   pub notice: Text = "",
   pub save_failure: Text? = none,
@@ -26,6 +31,32 @@ pub fn App.current(self) -> read Placement? { @edition.layout.placements.get(@se
 fn App.show(edit self, take book: Book, selected: Size) {
   @edition = Frozen.of(Edition.of(book))
   @selected = selected
+}
+
+// Shows a changed book, as one step that can be undone.
+fn App.change_to(edit self, take book: Book, selected: Size) {
+  if book == @book() { return }
+  @remember(@version())
+  @show(book, selected)
+}
+
+fn App.version(self) -> Version { Version { book: Frozen.of(@book()), selected: @selected } }
+
+fn App.remember(edit self, take version: Version) {
+  @past.push(version)
+  @undone.clear()
+}
+
+pub fn App.undo(edit self) {
+  version = @past.pop() else return @notice.add("There's nothing to undo.")
+  @undone.push(@version())
+  @show(version.book.value, version.selected)
+}
+
+pub fn App.redo(edit self) {
+  version = @undone.pop() else return @notice.add("There's nothing to redo.")
+  @past.push(@version())
+  @show(version.book.value, version.selected)
 }
 
 // Selects a position. A piece that's being carried comes along, as far as it may.
@@ -61,7 +92,14 @@ pub fn App.pick_up(edit self) {
   if @current() is not none { @origin = Origin { edition: @edition, selected: @selected } }
 }
 
-pub fn App.put_down(edit self) { @origin = none }
+// However far a piece was carried, it's one step to undo.
+pub fn App.put_down(edit self) {
+  origin = @origin.take() else return
+  before = origin.edition.layout.book
+  if before != @book() {
+    @remember(Version { book: Frozen.of(before), selected: origin.selected })
+  }
+}
 
 pub fn App.put_back(edit self) {
   origin = @origin.take() else return
@@ -77,7 +115,7 @@ pub fn App.move_section(edit self, direction: Direction) {
   if @current() is none { return }
   var book = copy @book()
   if book.move_section(@selected, direction) is some(position) {
-    @show(book, position)
+    @change_to(book, position)
   } else {
     @notice = "There's no section to swap with."
   }

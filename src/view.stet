@@ -40,6 +40,8 @@ fn browsing_keys(edit app: App) {
   if ui.is_pressed(:char(' '), help: "pick up") { app.pick_up() }
   if ui.is_pressed(:char('[')) { app.move_section(:earlier) }
   if ui.is_pressed(:char(']')) { app.move_section(:later) }
+  if ui.is_pressed(:char('u'), help: "undo") { app.undo() }
+  if ui.is_pressed(:char('U')) { app.redo() }
 }
 
 fn carrying_keys(edit app: App) {

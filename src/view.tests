@@ -87,3 +87,15 @@ test "the brackets move a whole section" {
   expect after("][").app.book() == sample()
   expect after("[").shows("There's no section to swap with.")
 }
+
+test "u undoes a whole carry or a section's move, and U redoes it" {
+  moves = " {down}{down} ]"
+  expect after("{moves}u").order() == "Wake Hark Come Rise Psalm"
+  expect after("{moves}uu").app.book() == sample() and after("{moves}uu").app.selected == 0
+  expect after("{moves}uuUU").order() == "Rise Psalm Wake Hark Come"
+}
+
+test "a carry that ends where it began isn't a step, and a new change ends the redoing" {
+  expect after(" {down}{up} u").shows("There's nothing to undo.")
+  expect after("]u {down} U").shows("There's nothing to redo.")
+}
