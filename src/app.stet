@@ -1,6 +1,7 @@
 // The state of the interface, and what the user can do to it. It knows nothing of keys or files.
 import ./book { Book, Direction }
 import ./edition { Edition }
+import ./gaps
 import ./layout { Placement }
 
 // How things stood when a piece was picked up.
@@ -119,4 +120,21 @@ pub fn App.move_section(edit self, direction: Direction) {
   } else {
     @notice = "There's no section to swap with."
   }
+}
+
+pub fn App.go_to_gap(edit self) {
+  position = gaps.next_gap(@edition.layout, @selected)
+    else return @notice.add("There's no gap after any piece.")
+  @go_to(position)
+}
+
+pub fn App.fill_gap(edit self) {
+  if @current() is none { return }
+  var book = copy @book()
+  gap = gaps.next_gap_for(book, @selected)
+    else return @notice.add("No other gap that it may go to is big enough.")
+  position = book.move(@selected, gap)
+  before = @edition.wasted_lines()
+  @change_to(book, position)
+  @notice = "Moved into a gap. The waste was {before}, and is now {@edition.wasted_lines()}."
 }

@@ -53,6 +53,12 @@ pub fn Book.insert(edit self, wanted: Size, take piece: Piece) -> Size {
   position
 }
 
+pub fn Book.remove(edit self, position: Size) {
+  require position < @pieces.size
+
+  _ = @pieces.remove(position)
+}
+
 // Returns the first and last positions that a piece can move to. A hymn stays in its section.
 pub fn Book.move_range(self, position: Size) -> (Size, Size) {
   require position < @pieces.size

@@ -186,3 +186,9 @@ pub fn Placement.page_range(self) -> Text {
 pub fn Layout.lender_number(self, placed: Placement) -> Size? {
   @placements[try placed.tune_from].number
 }
+
+// The lines that were left blank so that the piece at this position could start on a fresh spread.
+pub fn Layout.gap_before(self, position: Size) -> Size {
+  free = first_free_spot(@placements[..position], @book.setup)
+  if @placements[position].start == free { 0 } else { spread_lines(@book.setup) - free.line }
+}

@@ -12,6 +12,7 @@ const order_columns = [
   ui.TableColumn { title: "Tune", width: :percent(20) },
   ui.TableColumn { title: "Lines", width: :fixed(5), align: :right },
   ui.TableColumn { title: "Pages", width: :fixed(9), align: :right },
+  ui.TableColumn { title: "Gap", width: :fixed(4), align: :right },
 ]
 
 // This runs several times for each key, so it changes the state only inside a handler.
@@ -38,6 +39,8 @@ pub fn show(edit app: App) {
 
 fn browsing_keys(edit app: App) {
   if ui.is_pressed(:char(' '), help: "pick up") { app.pick_up() }
+  if ui.is_pressed(:char('g'), help: "gap") { app.go_to_gap() }
+  if ui.is_pressed(:char('f'), help: "fill") { app.fill_gap() }
   if ui.is_pressed(:char('[')) { app.move_section(:earlier) }
   if ui.is_pressed(:char(']')) { app.move_section(:later) }
   if ui.is_pressed(:char('u'), help: "undo") { app.undo() }
@@ -76,16 +79,23 @@ fn running_order(edit app: App) {
 
 fn order_cell(layout: Layout, at: Size, column: Size) {
   placed = layout.placements[at]
-  text = match column {
-    0 => if placed.number is some(number) { "{number}" } else { "¶" }
-    1 => placed.piece.title()
-    2 => placed.piece.theme() else "(reading)"
-    3 => tune_text(layout, at)
-    4 => "{placed.lines}"
-    else => placed.page_range()
+  (text, color) = match column {
+    0 => (if placed.number is some(number) { "{number}" } else { "¶" }, tui.Color.usual)
+    1 => ("{placed.piece.title()}", :usual)
+    2 => ("{placed.piece.theme() else "(reading)"}", :usual)
+    3 => (tune_text(layout, at), if placed.tune_from is none { tui.Color.usual } else { :green })
+    4 => ("{placed.lines}", :usual)
+    5 => (placed.page_range(), if placed.turns() == 0 { tui.Color.usual } else { :red })
+    else => (gap_text(layout, at), tui.Color.red)
   }
 
-  ui.label(text, style: Style { italic: placed.number is none }, align: order_columns[column].align)
+  style = Style { color, italic: placed.number is none }
+  ui.label(text, style: style, align: order_columns[column].align)
+}
+
+fn gap_text(layout: Layout, at: Size) -> Text {
+  gap = if at + 1 < layout.placements.size { layout.gap_before(at + 1) } else { 0 }
+  if gap > 0 { "{gap}" } else { "" }
 }
 
 fn tune_text(layout: Layout, at: Size) -> Text {

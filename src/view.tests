@@ -99,3 +99,15 @@ test "a carry that ends where it began isn't a step, and a new change ends the r
   expect after(" {down}{up} u").shows("There's nothing to undo.")
   expect after("]u {down} U").shows("There's nothing to redo.")
 }
+
+test "g goes to the next gap, whose size is in the last column" {
+  expect after("g").app.selected == 2 and after("gg").app.selected == 0
+  expect after("").shows("3 Hark Advent Helmsley 10 4–5 1")
+}
+
+test "f moves a reading into a gap that it fits" {
+  desk = after("{end}f")
+  expect desk.order() == "Come Psalm Wake Hark Rise" and desk.app.selected == 1
+  expect desk.shows("The waste was 9, and is now 6.")
+  expect after("{end}ff").shows("No other gap") and after("{end}fu").app.book() == sample()
+}

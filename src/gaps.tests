@@ -1,0 +1,60 @@
+import ./book { PageSetup }
+import ./edition { Edition }
+import ./pieces { Tune }
+import ./samples { Sketch, book_of, hymn, reading, sketched }
+
+test "the search for a gap goes round the book" {
+  layout = Layout.of(book_of([hymn("a", 18), hymn("b", 20), hymn("c", 15), hymn("d", 15)]))
+  expect [0, 1, 2, 3].map(after => next_gap(layout, after)) == [2, 2, 0, 0]
+  expect next_gap(Layout.of(book_of([hymn("a", 20), hymn("b", 1)])), 0) is none
+  expect next_gap(Layout.of(book_of([])), 0) is none
+}
+
+test "a piece passes over gaps that are too small for it" {
+  book = book_of([hymn("a", 18), hymn("b", 17), hymn("c", 15), reading("r", 3)])
+  expect next_gap_for(book, 3) == 2
+}
+
+test "a hymn doesn't leave its section to fill a gap" {
+  book = book_of([hymn("a", 15), hymn("b", 20), hymn("c", 3, "Easter")])
+  expect next_gap_for(book, 2) is none
+}
+
+test "the blank page at the front of a book is a gap too" {
+  book = book_of([hymn("a", 15), reading("r", 4)], PageSetup { page_lines: 10, first_page: 1 })
+  expect next_gap_for(book, 1) == 0
+}
+
+test "the gaps add up to the waste on the pages" (sketches: List<Sketch>, setup: PageSetup) {
+  edition = Edition.of(sketched(sketches, setup))
+  gaps = List.filled_by(sketches.size, at => edition.layout.gap_before(at))
+  expect gaps.sum() == edition.wasted_lines()
+}
+
+test "a piece that fills a gap takes no room from the others" (first: Sketch, rest: List<Sketch>) {
+  book = sketched([first] + rest)
+  for from in 0..book.pieces.size {
+    to = next_gap_for(book, from) else continue
+    var filled = copy book, without = copy book
+    expect filled.move(from, to) == to
+    without.remove(from)
+    placements = Layout.of(filled).placements
+    var starts = placements.map(placed => placed.start)
+    _ = starts.remove(to)
+    expected = Layout.of(without).placements.map(placed => placed.start)
+    if placements.any(placed => placed.tune_from == to) {
+      // It brought a tune, which let the next hymn into the gap as well.
+      expect starts[..to] == expected[..to] and placements[to + 1].tune_from == to
+    } else {
+      expect starts == expected
+    }
+  }
+}
+
+test "a hymn in a gap may lend its tune to the next, which then fits too" {
+  (tall, short) = (Tune { name: "Slane", lines: 6 }, Tune { name: "Slane", lines: 4 })
+  var book = book_of([hymn("a", 12), hymn("b", 9, tune: tall), hymn("c", 5, tune: short)])
+  expect next_gap_for(book, 2) == 1
+  _ = book.move(2, 1)
+  expect Layout.of(book).placements[2].last_page == 3
+}
