@@ -4,6 +4,10 @@ import ./edition { Edition }
 import ./gaps
 import ./layout { Placement }
 
+pub data Search { query: Text = "", selected: Size = 0 }
+
+pub type Screen = order | index(Search)
+
 // How things stood when a piece was picked up.
 data Origin { edition: Frozen<Edition>, selected: Size }
 
@@ -15,6 +19,7 @@ pub type App {
   pub readonly edition: Frozen<Edition>,
   // A position in the running order, or 0 while that's empty.
   pub readonly selected: Size = 0,
+  pub screen: Screen = :order,
   origin: Origin? = none,
   past: List<Version> = [],
   undone: List<Version> = [],

@@ -1,14 +1,20 @@
 // A book with all that's worked out from it. The screen and the printed plan both read one of
 // these, and a change to the book makes a new one, so no part of it can be out of date.
 import ./book { Book }
+import ./first_lines { Entry, index_of }
 import ./layout { Layout }
 import ./pages { Page, paginate }
 
-pub type Edition { pub readonly layout: Layout, pub readonly pages: List<Page> }
+pub type Edition {
+  pub readonly layout: Layout,
+  pub readonly pages: List<Page>,
+  pub readonly index: List<Entry>,
+}
+  claim first_lines.agrees(@index, @layout.placements)
 
 pub fn Edition.of(take book: Book) -> Edition {
   layout = Layout.of(book)
-  Edition { pages: paginate(layout), layout }
+  Edition { pages: paginate(layout), index: index_of(layout), layout }
 }
 
 pub fn Edition.page(self, number: Int) -> read Page? {

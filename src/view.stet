@@ -1,7 +1,8 @@
 // What the screen shows, and what each key does.
 import extra/term_ui as ui
 import extra/tui { Style }
-import ./app { App }
+import ./app { App, Search }
+import ./index_view
 import ./layout { Layout }
 import ./strip
 
@@ -27,11 +28,22 @@ pub fn show(edit app: App) {
     ui.label("Not saved: {reason}", style: Style { color: :red, bold: true, reverse: true })
   }
 
+  match app.screen {
+    :order => order_screen(edit app)
+    :index(_) => index_view.show(edit app)
+  }
+}
+
+fn order_screen(edit app: App) {
   ui.canvas(height: :percent(42), (edit frame) => strip.draw(edit frame, app.edition, app.selected))
   running_order(edit app)
   if app.is_carrying() { carrying_keys(edit app) } else { browsing_keys(edit app) }
   if ui.is_pressed(:left) { app.turn_page(:earlier) }
   if ui.is_pressed(:right) { app.turn_page(:later) }
+  if ui.is_pressed(:char('i'), help: "index") or ui.is_pressed(:char('/')) {
+    app.screen = :index(Search {})
+  }
+
   if ui.is_pressed(:char('q'), help: "quit") { ui.quit() }
   status_line(app)
   ui.key_help()

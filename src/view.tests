@@ -111,3 +111,19 @@ test "f moves a reading into a gap that it fits" {
   expect desk.shows("The waste was 9, and is now 6.")
   expect after("{end}ff").shows("No other gap") and after("{end}fu").app.book() == sample()
 }
+
+test "the index is in alphabetical order, and follows a move" {
+  expect after("i").rows[4..8]
+    == ["│Come Helmsley 1 2 │", "│Hark Helmsley 3 4 │", "│Rise 4 6 │", "│Wake 2 4 │"]
+  expect after(" {down}{down} i").shows("Come Helmsley 3 ")
+}
+
+test "the index finds a hymn, and Enter goes to it" {
+  expect after("/helm{down}\r").app.selected == 2 and after("i{down}{down}4\r").app.selected == 3
+  expect after("i{down}{escape}").app.selected == 0 and after("i{escape}").app.screen is :order
+  expect after("iquux\r").app.screen is :index(_)
+}
+
+test "a piece can be carried to a hymn that's found in the index" {
+  expect after("{end} iwake\r ").order() == "Come Psalm Wake Hark Rise"
+}

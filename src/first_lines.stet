@@ -1,0 +1,70 @@
+// The index of first lines.
+import unicode
+import ./layout { Layout, Placement }
+
+// `position` is the hymn's place in the running order, and `page` is where it starts.
+pub data Entry { first_line: Text, number: Size, page: Size, position: Size }
+
+// Each entry says what the layout says, and each hymn has exactly one.
+pub spec fn agrees(index: [Entry], placements: [Placement]) -> Bool {
+  (every entry in index {
+    entry.position < placements.size and describes(entry, placements[entry.position])
+  })
+    and every at, placed in placements {
+      index.count(entry => entry.position == at) == if placed.piece is :hymn(_) { 1 } else { 0 }
+    }
+}
+
+spec fn describes(entry: Entry, placed: Placement) -> Bool {
+  placed.piece is :hymn(hymn)
+    and entry.first_line == hymn.first_line
+    and placed.number == entry.number
+    and entry.page == placed.first_page
+}
+
+// Hymns with the same first line are listed in order of their numbers.
+pub fn index_of(layout: Layout) -> List<Entry> {
+  claim agrees(result, layout.placements)
+
+  var index = List<Entry>()
+  for position, placed in layout.placements {
+    invariant agrees(index, layout.placements[..position])
+
+    :hymn(hymn) = placed.piece else continue
+    number = placed.number else panic("a hymn has a number")
+    index.push(Entry { first_line: hymn.first_line, number, page: placed.first_page, position })
+  }
+
+  keys = layout.placements.map(placed => sort_key(placed.piece.title()))
+  index.sort_by(entry => keys[entry.position][..])
+  index
+}
+
+// Indexes go word by word, and ignore case, accents and punctuation. So "'Tis" is under T, and
+// "O, come" is before "Of the Father".
+fn sort_key(line: Str) -> Text {
+  var key = ""
+  for char in unicode.fold_full(unicode.nfkd(line)).chars {
+    if char is '-' | '\u{2010}'..='\u{2015}' {
+      key.push(' ')
+    } else if not is_accent(char) and not unicode.is_punctuation_or_symbol(char) {
+      key.push_char(char)
+    }
+  }
+
+  unicode.words(key).join(" ")
+}
+
+fn is_accent(char: Char) -> Bool { char is '\u{300}'..='\u{36f}' }
+
+// Returns the entries that have this number, or these words in their first line or tune.
+pub fn search(index: [Entry], layout: Layout, query: Str) -> List<Entry> {
+  (words, number) = (sort_key(query), query.trim().to_int())
+  if words.is_empty() { return copy index }
+  index.filter(entry => {
+    tune = layout.placements[entry.position].piece.tune()?.name else ""
+    number == entry.number
+      or sort_key(entry.first_line).contains(words)
+      or sort_key(tune).contains(words)
+  })
+}
