@@ -79,6 +79,19 @@ test "a new folder starts an empty book" {
   })
 }
 
+fn plan_has(text: Str) -> Bool { (read_file("ours/page-plan.txt") else "").contains(text) }
+
+test "the plan is written afresh at the start, and after each change" {
+  with_book(() => {
+    write_file("ours/page-plan.txt", "out of date")
+    program = start_hymnal()
+    expect becomes_true(1s, () => plan_has("1  Abide with me"))
+    program.type_text(swap_keys)
+    quit(program)
+    expect plan_has("2  Abide with me")
+  })
+}
+
 test "a change is saved within a second, and outlasts a power cut" {
   with_book(() => {
     start_hymnal().type_text(swap_keys)
@@ -146,5 +159,6 @@ test "whatever fails, the book is the old one or the new, and the new after a cl
 
     power_loss()
     expect saved_order() == swapped or (exit_code != 0 and saved_order() == original)
+    if exit_code == 0 { expect plan_has("2  Abide with me") }
   })
 }

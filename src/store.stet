@@ -2,11 +2,14 @@
 import io
 import ./book { Book }
 import ./edition { Edition }
+import ./plan
 
 pub const book_file = "book.json"
+const plan_file = "page-plan.txt"
 
-// `saved` is the book that the folder is known to hold.
-pub type Store { saved: Frozen<Book>? }
+// The books that the two files are known to hold. The plan isn't trusted at the start, since the
+// last run may have been cut short, or the book edited by hand.
+pub type Store { saved: Frozen<Book>?, planned: Frozen<Book>? = none }
 
 // Makes the folder if it's new, and keeps out other copies of the program, which would save over
 // this one's work.
@@ -25,12 +28,18 @@ pub fn load(folder: Path) -> (Book, Store) {
   (book, Store { saved: Frozen.of(book) })
 }
 
+// The book goes first, since the plan can be made again from it.
 pub fn Store.save_changes(edit self, folder: Path, edition: Edition) {
   book = edition.layout.book
-  if @saved is some(saved) and saved.value == book { return }
+  refresh("{folder}/{book_file}", edit @saved, book, () => book.to_json())
+  refresh("{folder}/{plan_file}", edit @planned, book, () => plan.text(edition))
+}
+
+fn refresh(path: Path, edit held: Frozen<Book>?, book: Book, contents: fn() -> Text) {
+  if held is some(known) and known.value == book { return }
 
   // A save that fails may still have replaced the file.
-  @saved = none
-  io.save("{folder}/{book_file}", book.to_json())
-  @saved = Frozen.of(book)
+  held = none
+  io.save(path, contents())
+  held = Frozen.of(book)
 }
