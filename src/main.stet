@@ -1,4 +1,4 @@
-// hymnal FOLDER
+// hymnal FOLDER [--import CSV]
 //
 // Puts a hymnal in order, so that nobody turns a page while singing.
 import cli
@@ -7,13 +7,18 @@ import screen_io { ScreenIo }
 import terminal
 import extra/term_ui as ui
 import ./app { App }
+import ./book { Book }
+import ./hymn_list
 import ./store { Store }
 import ./view
 
 // Puts the hymnal in FOLDER in order, and saves it as it changes. The folder is made if it's new.
-data Options { folder: cli.File }
+data Options {
+  folder: cli.File,
+  list: cli.File?,  // start a new book from a spreadsheet of hymns
+}
 
-Options is cli.Cli { folder as "FOLDER" }
+Options is cli.Cli { folder as "FOLDER", list as "--import CSV" }
 
 const save_interval = 500ms
 
@@ -46,6 +51,20 @@ fn run_on_screen(folder: Path, edit state: State) -> ui.Ending {
   ending
 }
 
+// Running the same command again mustn't throw away the order that the committee has worked out.
+fn import_list(path: Path, saved: Book) -> Book {
+  if not saved.pieces.is_empty() {
+    fail Failure { message: "that folder has a book already. To open it, leave out --import" }
+  }
+
+  var book = hymn_list.read(io.read_text(path)) catch e {
+    fail Failure { message: "can't import the list: {e}" }
+  }
+
+  book.setup = saved.setup
+  book
+}
+
 fn run(options: Options) -> ui.Ending {
   folder = options.folder.path()
   _lock = store.lock(folder) catch e {
@@ -56,10 +75,11 @@ fn run(options: Options) -> ui.Ending {
     fail Failure { message: "can't open the folder: {e}" }
   }
 
-  (book, opened) = store.load(folder) catch e {
+  (saved, opened) = store.load(folder) catch e {
     fail Failure { message: "can't read {store.book_file}: {e}" }
   }
 
+  book = if options.list is some(list) { import_list(list.path(), saved) } else { saved }
   var state = State { app: App.new(book), store: opened }
   ending = run_on_screen(folder, edit state)
   state.store.save_changes(folder, state.app.edition) catch e {

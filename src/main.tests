@@ -162,3 +162,24 @@ test "whatever fails, the book is the old one or the new, and the new after a cl
     if exit_code == 0 { expect plan_has("2  Abide with me") }
   })
 }
+
+test "--import starts a new book, but never replaces one" {
+  with_book(() => {
+    write_file("list.csv", "first line,theme,lines\nJesus lives,Easter,20\n")
+    quit(start_hymnal("new --import list.csv"))
+    expect (read_file("new/page-plan.txt") else "").contains("1  Jesus lives")
+
+    refused = run_command("ours --import list.csv")
+    expect refused.exit_code == 1 and refused.stderr.contains("has a book already")
+    expect saved_order() == original
+  })
+}
+
+test "a list with a mistake isn't imported at all" {
+  with_book(() => {
+    write_file("list.csv", "first line,theme,lines\nJesus lives,Easter,20\nHark,Advent,0\n")
+    expect run_command("new --import list.csv").stderr
+      == "hymnal: can't import the list: line 3: Lines must be a number from 1 to 999.\n"
+    expect read_file("new/book.json") is none
+  })
+}

@@ -1,0 +1,49 @@
+import ./samples { Sketch, book_of, hymn }
+
+fn parsed(first_line: Str, theme: Str, lines: Str, tune: Str = "", tune_lines: Str = "") -> Piece {
+  var typed = Map<Field, Text>()
+  typed[:first_line] = first_line
+  typed[:theme] = theme
+  typed[:lines] = lines
+  typed[:tune] = tune
+  typed[:tune_lines] = tune_lines
+  parse_hymn(typed, Names.of(book_of([hymn("x", 9, "Advent", Tune { name: "Slane", lines: 4 })])))
+}
+
+test "spaces are tidied, and a known theme or tune keeps its spelling" {
+  expect parsed(" O  come,\nO come ", "ADVENT", " 12", "slane ")
+    == hymn("O come, O come", 12, "Advent", Tune { name: "Slane", lines: 4 })
+  expect parsed("x", "Lent", "12", "SLANE", "6")
+    == hymn("x", 12, "Lent", Tune { name: "Slane", lines: 6 })
+}
+
+test "a mistake names its field" {
+  expect parsed(each("", "\u{a0}", "a\x1b[2J"), "Lent", "9") fails Mistake {
+    field: :first_line,
+    ..,
+  }
+
+  expect parsed("x", " ", "9") fails Mistake { field: :theme, .. }
+  expect parsed("x", "Lent", "9", "", "4") fails Mistake { field: :tune, .. }
+  expect parsed("x", "Lent", "9", "Hyfrydol") fails Mistake { field: :tune_lines, .. }
+  expect parsed("x", "Lent", "4", "Slane") fails Mistake { field: :lines, .. }
+}
+
+test "a height is a whole number from 1 to 999" {
+  expect parsed("x", "Lent", "1").lines() == 1 and parsed("x", "Lent", "999").lines() == 999
+  wrong = each("", "0", "-3", "1000", "2.5", "1 2", "99999999999999999999")
+  expect parsed("x", "Lent", wrong) fails Mistake { field: :lines, .. }
+}
+
+test "a form that's left as it was gives back the same thing" (sketch: Sketch, setup: PageSetup) {
+  piece = sketch.piece("Abide with me")
+  typed = from_piece(piece)
+  names = Names.of(Book.new())
+  expect piece == if piece is :hymn(_) { parse_hymn(typed, names) } else { parse_reading(typed) }
+  expect parse_setup(from_setup(setup)) == setup
+}
+
+test "nothing that's typed causes a panic" (typed: Typed) {
+  _ = parse_hymn(typed, Names.of(Book.new())) catch Mistake(_) { hymn("x", 1) }
+  _ = parse_setup(typed) catch Mistake(_) { PageSetup {} }
+}

@@ -1,0 +1,42 @@
+import ./pieces { Tune }
+import ./samples { hymn, reading, titles }
+
+test "hymns are gathered by theme, and other columns and empty rows are ignored" {
+  book = read("""
+    First line,Author,Theme,Lines,Tune,Tune lines,Kind
+    "Lo, he comes",Wesley,Advent,30,Helmsley,8,
+    Jesus lives,Gellert,Easter,20,,,hymn
+    ,,,,,,
+    Hark,,advent,25,helmsley,,
+    Psalm 117,,,4,,,Reading
+    """)
+  helmsley = Tune { name: "Helmsley", lines: 8 }
+  expect book.pieces.map(piece => piece.value) == [
+    hymn("Lo, he comes", 30, "Advent", helmsley),
+    hymn("Hark", 25, "Advent", helmsley),
+    hymn("Jesus lives", 20, "Easter"),
+    reading("Psalm 117", 4),
+  ]
+}
+
+test "it reads what Excel writes" {
+  expect titles(read("\u{feff}first_line;theme;lines\r\nLo, he comes;Advent;30\r\n"))
+    == "Lo, he comes"
+}
+
+test "a mistake is reported with its line" {
+  header = "first line,theme,lines,kind\n"
+  expect read("first line,lines\n") fails Problem {
+    line: 1,
+    message: "There's no column called Theme.",
+  }
+
+  expect read("{header}a,Lent,5,\nb,Lent,tall,\n") fails Problem {
+    line: 3,
+    message: "Lines must be a number from 1 to 999.",
+  }
+
+  expect read("{header}a,,5,\n") fails Problem { line: 2, message: "Theme is needed." }
+  expect read("{header}a,Lent,5,anthem\n") fails Problem { line: 2, .. }
+  expect read("{header}Lo, he comes,Lent,5,\n") fails csv.ParseError { line: 2, .. }
+}
