@@ -1,12 +1,14 @@
 // The state of the interface, and what the user can do to it. It knows nothing of keys or files.
 import ./book { Book, Direction }
 import ./edition { Edition }
+import ./fields { Field }
+import ./form { Form }
 import ./gaps
 import ./layout { Placement }
 
 pub data Search { query: Text = "", selected: Size = 0 }
 
-pub type Screen = order | index(Search)
+pub type Screen = order | index(Search) | form(Form)
 
 // How things stood when a piece was picked up.
 data Origin { edition: Frozen<Edition>, selected: Size }
@@ -142,4 +144,29 @@ pub fn App.fill_gap(edit self) {
   before = @edition.wasted_lines()
   @change_to(book, position)
   @notice = "Moved into a gap. The waste was {before}, and is now {@edition.wasted_lines()}."
+}
+
+pub fn App.edit_selected(edit self) {
+  if @current() is not none { @screen = :form(Form.editing(@book(), @selected)) }
+}
+
+// If there's a mistake, the form stays open, and this returns the field that has it.
+pub fn App.submit_form(edit self) -> Field? {
+  :form(form) = @screen else return none
+  (book, position) = form.apply(@book()) catch mistake {
+    @screen = :form(Form { ..form, mistake })
+    return mistake.field
+  }
+
+  @change_to(book, position)
+  @screen = :order
+  none
+}
+
+pub fn App.remove_selected(edit self) {
+  placed = @current() else return
+  @notice = "Removed “{placed.piece.title()}”. Press u to bring it back."
+  var book = copy @book()
+  book.remove(@selected)
+  @change_to(book, min(@selected, max(book.pieces.size - 1, 0)))
 }

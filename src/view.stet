@@ -2,6 +2,8 @@
 import extra/term_ui as ui
 import extra/tui { Style }
 import ./app { App, Search }
+import ./form { Form }
+import ./form_view
 import ./index_view
 import ./layout { Layout }
 import ./strip
@@ -29,14 +31,27 @@ pub fn show(edit app: App) {
   }
 
   match app.screen {
-    :order => order_screen(edit app)
+    :order | :form(_) => order_screen(edit app)
     :index(_) => index_view.show(edit app)
   }
+
+  form_view.show(edit app)
 }
 
 fn order_screen(edit app: App) {
-  ui.canvas(height: :percent(42), (edit frame) => strip.draw(edit frame, app.edition, app.selected))
-  running_order(edit app)
+  if app.current() is none {
+    ui.text(
+      "\nThe book is empty. Press a to add a hymn, or quit and start again with --import CSV."
+    )
+    ui.spacer()
+  } else {
+    ui.canvas(
+      height: :percent(42),
+      (edit frame) => strip.draw(edit frame, app.edition, app.selected),
+    )
+    running_order(edit app)
+  }
+
   if app.is_carrying() { carrying_keys(edit app) } else { browsing_keys(edit app) }
   if ui.is_pressed(:left) { app.turn_page(:earlier) }
   if ui.is_pressed(:right) { app.turn_page(:later) }
@@ -55,6 +70,20 @@ fn browsing_keys(edit app: App) {
   if ui.is_pressed(:char('f'), help: "fill") { app.fill_gap() }
   if ui.is_pressed(:char('[')) { app.move_section(:earlier) }
   if ui.is_pressed(:char(']')) { app.move_section(:later) }
+  if ui.is_pressed(:char('a'), help: "add") {
+    app.screen = :form(Form.adding(:hymn, app.book(), app.selected))
+  }
+
+  if ui.is_pressed(:char('r')) {
+    app.screen = :form(Form.adding(:reading, app.book(), app.selected))
+  }
+
+  if ui.is_pressed(:char('p')) {
+    app.screen = :form(Form.page_setup(app.book(), app.selected))
+  }
+
+  if ui.is_pressed(:char('e')) or ui.is_pressed(:enter) { app.edit_selected() }
+  if ui.is_pressed(:char('D')) or ui.is_pressed(:delete) { app.remove_selected() }
   if ui.is_pressed(:char('u'), help: "undo") { app.undo() }
   if ui.is_pressed(:char('U')) { app.redo() }
 }

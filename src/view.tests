@@ -8,6 +8,7 @@ const down = "\x1b[B"
 const right = "\x1b[C"
 const left = "\x1b[D"
 const end = "\x1b[F"
+const clear_field = "\x15"
 const escape = "\x1b"
 
 type Desk { app: App, session: ui.Session, rows: List<Text> = [] }
@@ -126,4 +127,42 @@ test "the index finds a hymn, and Enter goes to it" {
 
 test "a piece can be carried to a hymn that's found in the index" {
   expect after("{end} iwake\r ").order() == "Come Psalm Wake Hark Rise"
+}
+
+test "a book can be typed in from nothing" {
+  var desk = Desk.new(Book.new())
+  expect desk.shows("The book is empty.")
+  desk.press("aQuiet, Lord\tPrayer\t30\tSlane\t8\r")
+  desk.press("aBe thou my vision\t\t18\tslane\r")
+  desk.press("rA collect\t4\r")
+  expect desk.order() == "Quiet, Lord Be thou my vision A collect"
+  expect desk.shows("2 Be thou my vision Prayer ♪1 Slane 10 1") and not desk.session.has_quit()
+}
+
+test "a mistake keeps the form open at the field that has it" {
+  var desk = after("aNew\r")
+  expect desk.shows("Lines must be a number from 1 to 999.") and desk.app.book() == sample()
+  desk.press("5\r")
+  expect desk.order() == "Come New Wake Hark Rise Psalm" and desk.app.selected == 1
+}
+
+test "Esc abandons a form, and one that changes nothing isn't a step to undo" {
+  expect after("eXYZ{escape}").app.book() == sample()
+  expect after("{down}e\ru").shows("There's nothing to undo.")
+}
+
+test "a hymn whose theme is edited goes to that section" {
+  desk = after("e\t{clear_field}easter\r")
+  expect desk.order() == "Wake Hark Come Rise Psalm" and desk.shows("3 Come Easter")
+  expect desk.app.selected == 2
+}
+
+test "the page setup lays the book out again" {
+  expect after("p{clear_field}50\t{clear_field}7\r").shows("4 Rise Easter 13 7")
+  expect after("p{clear_field}9\r").shows("Lines a page must be a number from 10 to 999.")
+}
+
+test "removing a hymn closes the gap in the numbers, and can be undone" {
+  expect after("D").shows("1 Wake") and after("Du").app.book() == sample()
+  expect after("{end}D").app.selected == 3 and after("DDDDDD").shows("The book is empty.")
 }

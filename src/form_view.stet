@@ -1,0 +1,35 @@
+// The dialog that shows a form.
+import extra/term_ui as ui
+import ./app { App }
+import ./fields { Field }
+
+table hint(field: Field) -> Str {
+  :lines      => "its whole height, with any tune"
+  :tune       => "optional"
+  :tune_lines => "how many of those are the tune"
+  :first_page => "odd pages are on the right"
+  else        => ""
+}
+
+pub fn show(edit app: App) {
+  :form(opened) = app.screen else return
+  title = opened.title()
+  ui.dialog("form", title, width: :fixed(64), () => {
+    var is_entered = false
+    if edit app.screen is :form(form) {
+      for field in form.fields() {
+        ui.row(() => {
+          ui.label(field.label, width: :fixed(14))
+          edit value = form.typed.get_or_insert(field, "")
+          if ui.text_input(field.name, edit value, placeholder: hint(field)) { is_entered = true }
+        })
+      }
+
+      ui.label(form.mistake?.message() else "", style: ui.theme().error)
+    }
+
+    ui.label("Tab goes to the next field, Enter saves, and Esc cancels.", style: ui.theme().muted)
+    if is_entered and app.submit_form() is some(wrong) { ui.focus(wrong.name) }
+    if ui.is_pressed(:escape) { app.screen = :order }
+  })
+}
