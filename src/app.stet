@@ -8,7 +8,7 @@ import ./layout { Placement }
 
 pub data Search { query: Text = "", selected: Size = 0 }
 
-pub type Screen = order | index(Search) | form(Form)
+pub type Screen = order | index(Search) | form(Form) | help
 
 // How things stood when a piece was picked up.
 data Origin { edition: Frozen<Edition>, selected: Size }

@@ -4,6 +4,7 @@ import extra/tui { Style }
 import ./app { App, Search }
 import ./form { Form }
 import ./form_view
+import ./help_view
 import ./index_view
 import ./layout { Layout }
 import ./strip
@@ -31,11 +32,12 @@ pub fn show(edit app: App) {
   }
 
   match app.screen {
-    :order | :form(_) => order_screen(edit app)
+    :order | :form(_) | :help => order_screen(edit app)
     :index(_) => index_view.show(edit app)
   }
 
   form_view.show(edit app)
+  help_view.show(edit app)
 }
 
 fn order_screen(edit app: App) {
@@ -59,6 +61,7 @@ fn order_screen(edit app: App) {
     app.screen = :index(Search {})
   }
 
+  if ui.is_pressed(:char('?'), help: "keys") { app.screen = :help }
   if ui.is_pressed(:char('q'), help: "quit") { ui.quit() }
   status_line(app)
   ui.key_help()
@@ -95,7 +98,7 @@ fn carrying_keys(edit app: App) {
 
 fn status_line(app: App) {
   if not app.notice.is_empty() { return ui.label(app.notice, style: Style { color: :yellow }) }
-  extra = app.extra_waste() else return ui.label("")
+  extra = app.extra_waste() else return advice(app)
   lines = extra.abs().with_noun("line", "lines")
   (effect, color) = match extra.sign() {
     0 => ("makes no difference to the waste", tui.Color.cyan)
@@ -104,6 +107,33 @@ fn status_line(app: App) {
   }
 
   ui.label("Move it with the arrows. Here it {effect}.", style: Style { color, bold: true })
+}
+
+// Says what's worth knowing about the selected piece.
+fn advice(app: App) {
+  placed = app.current() else return ui.label("")
+  layout = app.edition.layout
+  if placed.turns() > 0 {
+    return ui.label("It's taller than two pages, so it has to cross a turn.", style: Style {
+      color: :red,
+    })
+  }
+
+  tune = placed.piece.tune() else return ui.label("")
+  var text = if layout.lender_number(placed) is some(lender) {
+    "Sharing the tune at {lender} saves {tune.lines.with_noun("line", "lines")}. "
+  } else {
+    ""
+  }
+
+  partners = layout.placements
+    .filter(other => other.number != placed.number and other.piece.tune()?.name == tune.name)
+    .filter_map(other => other.number.map(number => "{number}"))
+  if not partners.is_empty() {
+    text.add("{tune.name} is also the tune of {partners.join(", ")}.")
+  }
+
+  ui.label(text, style: Style { color: :green })
 }
 
 fn running_order(edit app: App) {

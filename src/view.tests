@@ -1,7 +1,7 @@
 // A Session runs the view with no terminal.
 import ./book { Book }
 import ./pieces { Tune }
-import ./samples { book_of, hymn, reading, titles }
+import ./samples { book_of, has_themes_together, hymn, reading, titles }
 
 const up = "\x1b[A"
 const down = "\x1b[B"
@@ -165,4 +165,45 @@ test "the page setup lays the book out again" {
 test "removing a hymn closes the gap in the numbers, and can be undone" {
   expect after("D").shows("1 Wake") and after("Du").app.book() == sample()
   expect after("{end}D").app.selected == 3 and after("DDDDDD").shows("The book is empty.")
+}
+
+test "the status line names the hymns that could share a tune, and warns of a page turn" {
+  expect after("").shows("Helmsley is also the tune of 3.")
+  expect after("{down}{down} {up} ").shows("Sharing the tune at 1 saves 4 lines.")
+  expect after("aLong\t\t21\r").shows("it has to cross a turn")
+}
+
+test "? lists the keys, which do nothing until it's closed" {
+  expect after("?").shows("move this whole section")
+  expect after("?D]").app.book() == sample() and after("?{escape}").app.screen is :order
+}
+
+// These get past the forms, which random keys seldom would.
+const phrases = ["aNew\t\t9\tHelmsley\r", "rVerse\t2\r", "e\ts\r", " {down}", " {end}", "p0\r"]
+
+test "whatever is pressed, themes stay together and it can all be undone" (
+  choices: List<u8>,
+  columns: u8,
+  rows: u8,
+) {
+  var desk = Desk.new(sample())
+  desk.session.resize((Int(columns) % 100, Int(rows) % 30))
+  steps = choices.first_items(40)
+  for choice in steps {
+    events = desk.session.active_events()
+    if choice % 3 == 0 {
+      desk.press(phrases[choice / 3 % phrases.size])
+    } else {
+      desk.session.send_event(events[choice % events.size])
+      desk.render()
+    }
+
+    expect has_themes_together(desk.app.book())
+    expect desk.app.selected < max(desk.app.book().pieces.size, 1)
+  }
+
+  desk.app.put_down()
+  desk.app.notice.clear()
+  while desk.app.notice.is_empty() { desk.app.undo() }
+  expect desk.app.book() == sample()
 }
