@@ -28,7 +28,9 @@ fn main() {
   :started(child) = exec.start("{program} ours", options) else panic("it didn't start")
   terminal = Exec.stream(child, :input) else panic("it has no terminal")
   var screen = tui.Pane.new(80, 24, 0)
-  wait_for(terminal, edit screen, "quit")
+  wait_for(terminal, edit screen, "The book is empty")
+  terminal.add("aAbide with me\tEvening\t32\r".bytes)
+  wait_for(terminal, edit screen, "1 hymn, 1 page")
   terminal.add("q".bytes)
 
   // Read to the end, since it can't end while the terminal's buffer is full.

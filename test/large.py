@@ -1,0 +1,101 @@
+#!/usr/bin/env python3
+"""Imports a book several times the size of any real hymnal into the built program, rearranges it on
+a terminal, and checks the spec's three rules against nothing but the list and the printed plan."""
+import csv
+import fcntl
+import os
+import pty
+import random
+import re
+import select
+import struct
+import termios
+import time
+
+HYMNS = 5000
+PAGE_LINES = 40
+UP, DOWN, RIGHT, END = "\x1b[A", "\x1b[B", "\x1b[C", "\x1b[F"
+
+
+def write_list():
+    """Returns each hymn's height and tune, by its first line."""
+    rng = random.Random(1)
+    hymns = {}
+    with open("list.csv", "w", newline="") as file:
+        rows = csv.writer(file)
+        rows.writerow(["First line", "Theme", "Lines", "Tune", "Tune lines", "Kind"])
+        for n in range(HYMNS):
+            first_line = f"Sing, {rng.choice('abcdef')}{n:04}"
+            lines = 999 if n % 500 == 0 else rng.randint(9, 85)
+            tune = f"Tune{rng.randrange(6)}"
+            hymns[first_line] = (lines, tune)
+            rows.writerow([first_line, f"Theme {rng.randrange(40)}", lines, tune, 8, ""])
+            if n % 10 == 9:
+                rows.writerow([f"Psalm {n}", "", rng.randint(1, 9), "", "", "reading"])
+    return hymns
+
+
+def run(arguments, keys):
+    child, terminal = pty.fork()
+    if child == 0:
+        os.execve(os.environ["PROGRAM"], ["hymnal"] + arguments, {**os.environ, "TERM": "xterm"})
+    fcntl.ioctl(terminal, termios.TIOCSWINSZ, struct.pack("HHHH", 40, 120, 0, 0))
+    shown, deadline = b"", time.monotonic() + 50
+    while True:
+        if not select.select([terminal], [], [], max(deadline - time.monotonic(), 0))[0]:
+            os.kill(child, 9)
+            raise SystemExit("it took too long")
+        try:
+            output = os.read(terminal, 65536)
+        except OSError:  # This is how Linux reports that the program has closed its terminal.
+            break
+        if not output:
+            break
+        shown += output
+        if keys and b"quit" in shown:
+            os.write(terminal, keys.encode())
+            keys = ""
+    assert os.waitpid(child, 0)[1] == 0 and b"panic" not in shown, shown[-500:]
+    with open("big/page-plan.txt", encoding="utf-8") as file:
+        return file.read()
+
+
+def check(document, hymns):
+    plan, index = document.split("PAGE PLAN")[1].split("INDEX OF FIRST LINES")
+    found = {}
+    for row in plan.splitlines():
+        if match := re.match(r"Page (\d+)", row):
+            page = int(match[1])
+        elif match := re.match(r"  lines? (\d+)(?:–(\d+))? +(\d+) (Sing, \w+)(.*)", row):
+            hymn = found.setdefault(
+                int(match[3]), {"first_line": match[4], "note": match[5], "pages": [], "lines": 0})
+            hymn["pages"].append(page)
+            hymn["lines"] += int(match[2] or match[1]) - int(match[1]) + 1
+
+    assert list(found) == list(range(1, HYMNS + 1))
+    assert {hymn["first_line"] for hymn in found.values()} == set(hymns)
+    shared = 0
+    for hymn in found.values():
+        lines, tune = hymns[hymn["first_line"]]
+        spreads = {page // 2 for page in hymn["pages"]}
+        assert len(spreads) == 1 or lines > 2 * PAGE_LINES, hymn
+        if match := re.search(r"tune at (\d+)", hymn["note"]):
+            lender = found[int(match[1])]
+            assert hymns[lender["first_line"]] == (lender["lines"], tune), hymn
+            assert len(spreads | {page // 2 for page in lender["pages"]}) == 1, hymn
+            lines -= 8
+            shared += 1
+        assert hymn["lines"] == lines, hymn
+    assert shared > 0
+
+    expected = [(hymn["first_line"], str(n), str(hymn["pages"][0])) for n, hymn in found.items()]
+    assert re.findall(r"(Sing, \w+) +(\d+) +(\d+)", index) == sorted(expected)
+
+
+hymns = write_list()
+imported = run(["big", "--import", "list.csv"], "q")
+check(imported, hymns)
+rearranged = run(["big"], f" {DOWN * 10}{RIGHT} ]]g{END}f {UP * 5} ia25\rfuUq")
+assert rearranged != imported
+check(rearranged, hymns)
+assert run(["big"], "q") == rearranged
