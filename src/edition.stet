@@ -13,6 +13,8 @@ pub type Edition {
   claim first_lines.agrees(@index, @layout.placements)
 
 pub fn Edition.of(take book: Book) -> Edition {
+  claim result.layout.book == old book
+
   layout = Layout.of(book)
   Edition { pages: paginate(layout), index: index_of(layout), layout }
 }

@@ -32,6 +32,9 @@ pub fn Piece.title(self) -> Str {
 
 // The height with nothing left out.
 pub fn Piece.lines(self) -> Lines {
+  // The layout's claims rely on this.
+  claim if self is :hymn(hymn) { result == hymn.lines }
+
   match self {
     :hymn(hymn) => hymn.lines
     :reading(reading) => reading.lines
