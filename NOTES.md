@@ -16,3 +16,18 @@ The spec is silent on these. Each says what the program does for now.
 4. Nothing is printed on top of anything else, and the waste that's shown is the space that's really blank.
 5. Moving things never loses, repeats or alters a hymn, and the hymns of a theme stay together.
 6. Work that was saved is never lost, and we're told when it couldn't be saved.
+
+## Other rules
+- A new book has 40 lines on a page and starts on page 1. Odd pages are on the right, so page 1 faces nothing, and stays blank if the first piece needs two pages.
+- A height is 1 to 999 lines, a page has 10 to 999, and the first page is 1 to 9999.
+- Readings are kept from crossing a turn too. They have no number and no theme, and aren't in the index.
+- The space after the last piece isn't waste.
+- Of the hymns that share a tune on a spread, the first prints it. Tunes are the same if their names are, even if their heights differ.
+- A theme or a tune that's typed or imported in another case takes the spelling that the book already has.
+- A hymn moves only within its section. Editing its theme takes it to the nearer end of that section, or starts a new one.
+- When a section moves, a reading goes with the hymn before it. Readings at the very front stay there.
+- An import puts sections in the order that their themes first appear. It's refused whole if a row is wrong, or if the folder's book has anything in it.
+- The index goes word by word, ignores case, accents and punctuation, and counts "A" and "The". Letters such as ø and æ come after z.
+- A change is saved within a second, and at any exit. Quitting leaves a piece that's being carried where it is. Undo doesn't outlast the run.
+- If the last save fails, the book is printed so that it can be kept, and the exit code is 1.
+- Only one copy of the program can have a folder open. A book.json that can't be read is left alone. Edits that are made by hand to page-plan.txt, or to book.json while it's open, are saved over.
