@@ -55,6 +55,7 @@ pub fn Book.insert(edit self, wanted: Size, take piece: Piece) -> Size {
 
 pub fn Book.remove(edit self, position: Size) {
   require position < @pieces.size
+  claim @pieces == (old @pieces).without(position)
 
   _ = @pieces.remove(position)
 }
@@ -74,6 +75,7 @@ pub fn Book.move(edit self, from: Size, wanted: Size) -> Size {
   require from < @pieces.size
   claim is_permutation(@pieces, old @pieces)
   claim result < @pieces.size and @pieces[result] == (old @pieces)[from]
+  claim @pieces.without(result) == (old @pieces).without(from)
 
   (first, last) = @move_range(from)
   to = wanted.clamp(first, last)
@@ -87,6 +89,11 @@ pub fn Book.move(edit self, from: Size, wanted: Size) -> Size {
 pub fn Book.move_section(edit self, position: Size, direction: Direction) -> Size? {
   require position < @pieces.size
   claim is_permutation(@pieces, old @pieces)
+  claim if result is some(moved) {
+    moved < @pieces.size and @pieces[moved] == (old @pieces)[position]
+  } else {
+    @pieces == old @pieces
+  }
 
   (start, end) = try @section_at(position)
   match direction {
@@ -107,14 +114,24 @@ pub fn Book.move_section(edit self, position: Size, direction: Direction) -> Siz
 fn swap_runs(edit pieces: List<Frozen<Piece>>, start: Size, middle: Size, end: Size) {
   require start <= middle <= end <= pieces.size
   claim is_permutation(pieces, old pieces)
+  claim every at in 0..pieces.size {
+    pieces[after_swap(at, start, middle, end)] == (old pieces)[at]
+  }
 
   pieces = pieces[..start] + pieces[middle..end] + pieces[start..middle] + pieces[end..]
+}
+
+// Where `swap_runs` puts the piece that was at this position.
+spec fn after_swap(at: Int, start: Int, middle: Int, end: Int) -> Int {
+  if start <= at < middle { return at + (end - middle) }
+  if middle <= at < end { at - (middle - start) } else { at }
 }
 
 // A section runs from its first hymn to the next section's, so a reading goes with the hymn before
 // it. Readings at the very front of the book are in no section.
 fn Book.section_at(self, position: Size) -> (Size, Size)? {
   require position < @pieces.size
+  claim if result is some((start, end)) { start <= position < end <= @pieces.size }
 
   member = try @hymn_before(position + 1)
   theme = @pieces[member].theme() else panic("a hymn has a theme")

@@ -40,6 +40,14 @@ test "themes stay together wherever pieces are put" (additions: List<(u8, Sketch
   }
 }
 
+test "removing a piece leaves the others as they were" {
+  left = ["a2 r e1 e2", "a1 r e1 e2", "a1 a2 e1 e2", "a1 a2 r e2", "a1 a2 r e1"]
+  position = each(0..left.size)
+  var book = two_sections()
+  book.remove(position)
+  expect titles(book) == left[position]
+}
+
 fn after_move(from: Size, wanted: Size) -> Text {
   var book = two_sections()
   _ = book.move(from, wanted)
