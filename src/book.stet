@@ -1,5 +1,7 @@
 // The running order and the size of its pages, which are all that the committee decides. Numbers,
 // pages and the index are worked out from these, and never stored.
+part proofs/book
+
 import json { Json }
 import ./pieces { Piece, max_lines }
 
@@ -14,8 +16,30 @@ pub data PageSetup { page_lines: PageLines = 40, first_page: FirstPage = 1 }
 // A section is a run of hymns with one theme. The pieces are frozen so that copies of a book share
 // them.
 pub type Book { pub setup: PageSetup, pub readonly pieces: List<Frozen<Piece>> }
+  claim keeps_themes_together(@pieces)
 
-pub Book is Json { is_saved = true }
+// Only readings, and hymns on the same theme, come between two hymns that share a theme.
+pub spec fn keeps_themes_together(pieces: [Frozen<Piece>]) -> Bool {
+  every first in 0..pieces.size {
+    every last in first..pieces.size {
+      every between in first..last {
+        if share_a_theme(pieces[first], pieces[last]) and pieces[between] is :hymn(_) {
+          share_a_theme(pieces[first], pieces[between])
+        }
+      }
+    }
+  }
+}
+
+spec fn share_a_theme(one: Piece, other: Piece) -> Bool {
+  one is :hymn(a) and other is :hymn(b) and a.theme == b.theme
+}
+
+// What book.json holds. It may have been edited by hand, so its themes may be split. Reading a Book
+// directly would test the claim above as it's written, which is far too slow for a whole hymnal.
+data SavedBook { setup: PageSetup, pieces: List<Frozen<Piece>> }
+
+SavedBook is Json { is_saved = true }
 
 pub type Direction = earlier | later
 
@@ -28,18 +52,42 @@ SplitTheme is Shown {
 pub fn Book.new(setup: PageSetup = PageSetup {}) -> Book { Book { setup, pieces: [] } }
 
 pub fn Book.from_json(saved: [u8]) -> Book {
-  book = json.decode_saved<Book>(saved)
-  var seen = Set<Text>(), current = ""
-  for piece in book.pieces {
+  SavedBook { setup, pieces } = json.decode_saved<SavedBook>(saved)
+  if split_theme(pieces) is some(theme) { fail SplitTheme { theme } }
+  Book { setup, pieces }
+}
+
+pub fn Book.to_json(self) -> Text {
+  json.pretty(json.encode(SavedBook { setup: @setup, pieces: @pieces })) + "\n"
+}
+
+// Whatever is saved can be opened again, as the same book.
+pub proof fn reads_back(book: Book) { claim Book.from_json(book.to_json()) == book }
+
+// Returns the first theme that comes back after another has begun.
+fn split_theme(pieces: [Frozen<Piece>]) -> Text? {
+  claim (result is none) == keeps_themes_together(pieces)
+
+  var seen = Set<Text>(), current: Text? = none
+  for at, piece in pieces {
+    invariant keeps_themes_together(pieces[..at])
+    invariant every name: Text {
+      seen.has(name) == any i in 0..at { is_on(pieces[i], name) }
+    }
+
+    invariant if current is some(name) {
+      seen.has(name) and is_open(pieces, at, name)
+    } else {
+      every i in 0..at { pieces[i] is :reading(_) }
+    }
+
     theme = piece.theme() else continue
-    if theme != current and not seen.add(theme) { fail SplitTheme { theme } }
+    if current != theme and not seen.add(theme) { return theme }
     current = theme
   }
 
-  book
+  none
 }
-
-pub fn Book.to_json(self) -> Text { json.pretty(json.encode(self)) + "\n" }
 
 // Puts a piece at the position `wanted`, or as near to it as keeps each theme together, and returns
 // where it went.
@@ -49,6 +97,7 @@ pub fn Book.insert(edit self, wanted: Size, take piece: Piece) -> Size {
   claim @pieces == (old @pieces)[..result] + [Frozen.of(old piece)] + (old @pieces)[result..]
 
   position = if piece.theme() is some(theme) { @place_for(theme, wanted) } else { wanted }
+  proof inserting(@pieces, position, Frozen.of(piece))
   @pieces.insert(position, Frozen.of(piece))
   position
 }
@@ -57,6 +106,7 @@ pub fn Book.remove(edit self, position: Size) {
   require position < @pieces.size
   claim @pieces == (old @pieces).without(position)
 
+  proof removing(@pieces, position)
   _ = @pieces.remove(position)
 }
 
@@ -64,6 +114,11 @@ pub fn Book.remove(edit self, position: Size) {
 pub fn Book.move_range(self, position: Size) -> (Size, Size) {
   require position < @pieces.size
   claim result.0 <= position <= result.1 < @pieces.size
+  claim if @pieces[position] is :hymn(hymn) {
+    is_reach(@pieces, result.0, result.1 + 1, hymn.theme)
+  } else {
+    result.0 == 0 and result.1 == @pieces.size - 1
+  }
 
   theme = @pieces[position].theme() else return (0, @pieces.size - 1)
   (start, end) = @reach(position, theme)
@@ -79,6 +134,7 @@ pub fn Book.move(edit self, from: Size, wanted: Size) -> Size {
 
   (first, last) = @move_range(from)
   to = wanted.clamp(first, last)
+  proof moving(@pieces, from, to, first, last + 1)
   piece = @pieces.remove(from)
   @pieces.insert(to, piece)
   to
@@ -113,12 +169,18 @@ pub fn Book.move_section(edit self, position: Size, direction: Direction) -> Siz
 
 fn swap_runs(edit pieces: List<Frozen<Piece>>, start: Size, middle: Size, end: Size) {
   require start <= middle <= end <= pieces.size
+  proved require keeps_themes_together(pieces)
+  proved require is_between_sections(pieces, start),
+    is_between_sections(pieces, middle),
+    is_between_sections(pieces, end)
+  claim keeps_themes_together(pieces)
   claim is_permutation(pieces, old pieces)
   claim every at in 0..pieces.size {
     pieces[after_swap(at, start, middle, end)] == (old pieces)[at]
   }
 
   pieces = pieces[..start] + pieces[middle..end] + pieces[start..middle] + pieces[end..]
+  proof swapping(old pieces, pieces, start, middle, end)
 }
 
 // Where `swap_runs` puts the piece that was at this position.
@@ -131,7 +193,11 @@ spec fn after_swap(at: Int, start: Int, middle: Int, end: Int) -> Int {
 // it. Readings at the very front of the book are in no section.
 fn Book.section_at(self, position: Size) -> (Size, Size)? {
   require position < @pieces.size
-  claim if result is some((start, end)) { start <= position < end <= @pieces.size }
+  claim if result is some((start, end)) {
+    start <= position < end <= @pieces.size
+      and is_between_sections(@pieces, start)
+      and is_between_sections(@pieces, end)
+  }
 
   member = try @hymn_before(position + 1)
   theme = @pieces[member].theme() else panic("a hymn has a theme")
@@ -142,7 +208,7 @@ fn Book.section_at(self, position: Size) -> (Size, Size)? {
 
 fn Book.place_for(self, theme: Str, wanted: Size) -> Size {
   require wanted <= @pieces.size
-  claim result <= @pieces.size
+  claim result <= @pieces.size and has_room_for(@pieces, result, theme)
 
   if @pieces.find_where(piece => piece.theme() == theme) is some(member) {
     (start, end) = @reach(member, theme)
@@ -166,7 +232,9 @@ fn Book.hymn_before(self, position: Size) -> Size? {
 // theme. That's the theme's section, along with any readings on either side.
 fn Book.reach(self, position: Size, theme: Str) -> (Size, Size) {
   require position < @pieces.size
+  proved require is_on(@pieces[position], theme)
   claim result.0 <= position < result.1 <= @pieces.size
+  claim is_reach(@pieces, result.0, result.1, theme)
 
   var start = position, end = position + 1
   while start > 0 and may_join(@pieces[start - 1], theme) { start -= 1 }

@@ -1,3 +1,4 @@
+import ./pieces { Tune }
 import ./samples { Sketch, book_of, has_themes_together, hymn, reading, sketched, titles }
 
 fn two_sections() -> Book {
@@ -96,6 +97,43 @@ test "a book reads back as it was saved" (sketches: List<Sketch>, setup: PageSet
   expect Book.from_json(book.to_json()) == book
 }
 
+test "any names read back as they were saved" (pieces: List<Piece>, setup: PageSetup) {
+  book = book_of(pieces, setup)
+  expect Book.from_json(book.to_json()) == book
+}
+
+test "book.json is written as it always was" {
+  saved = """
+    \{
+      "setup": \{
+        "page_lines": 10,
+        "first_page": 2
+      },
+      "pieces": [
+        \{
+          "kind": "hymn",
+          "first_line": "Be thou my vision",
+          "theme": "Prayer",
+          "lines": 9,
+          "tune": \{
+            "name": "Slane",
+            "lines": 4
+          }
+        },
+        \{
+          "kind": "reading",
+          "title": "Psalm 117",
+          "lines": 2
+        }
+      ]
+    }
+
+    """
+  slane = Tune { name: "Slane", lines: 4 }
+  book = book_of([hymn("Be thou my vision", 9, "Prayer", slane), reading("Psalm 117", 2)])
+  expect book.to_json() == saved and Book.from_json(saved) == book
+}
+
 test "a file that was edited badly is refused" {
   saved = two_sections().to_json()
   with_tune = `"lines": 5, "tune": {"name": "Slane", "lines": 5}`
@@ -104,10 +142,10 @@ test "a file that was edited badly is refused" {
   expect Book.from_json(saved.replace("a1", `\u001b[2J`)) fails json.Error { .. }
   expect Book.from_json(saved.replace("page_lines", "page_line")) fails json.Error { .. }
 
-  split = Book {
+  split = SavedBook {
     setup: PageSetup {},
     pieces: ["Lent", "Easter", "Lent"].map(theme => Frozen.of(hymn("x", 5, theme))),
   }
 
-  expect Book.from_json(split.to_json()) fails SplitTheme { theme: "Lent" }
+  expect Book.from_json(json.encode(split)) fails SplitTheme { theme: "Lent" }
 }

@@ -65,6 +65,18 @@ test "a file that isn't a book is left alone" {
   })
 }
 
+test "a book whose theme was split by hand is left alone, and the theme is named" {
+  with_book(() => {
+    book = book_of([hymn("a", 5, "Lent"), hymn("b", 5, "Easter"), hymn("c", 5, "Advent")])
+    split = book.to_json().replace("Advent", "Lent")
+    write_file(book_path, split)
+    ended = run_command("ours")
+    expect ended.exit_code == 1 and read_file(book_path) == split
+    expect ended.stderr
+      == "hymnal: can't read book.json: the hymns on the theme Lent aren't together\n"
+  })
+}
+
 test "it says so if there's no terminal" {
   with_book(() => {
     ended = run_command("ours")

@@ -1,0 +1,95 @@
+// Why each change to a book keeps its themes together.
+part of book
+
+spec fn is_on(piece: Piece, theme: Str) -> Bool { piece is :hymn(hymn) and hymn.theme == theme }
+
+// No hymn from `start` up to `end` is on another theme.
+spec fn is_clear(pieces: [Frozen<Piece>], start: Int, end: Int, theme: Str) -> Bool {
+  every at in 0..pieces.size {
+    if start <= at < end and pieces[at] is :hymn(_) { is_on(pieces[at], theme) }
+  }
+}
+
+// The last section before `end` is this theme's only one so far.
+spec fn is_open(pieces: [Frozen<Piece>], end: Int, theme: Str) -> Bool {
+  every at in 0..min(end, pieces.size) {
+    (if is_on(pieces[at], theme) { is_clear(pieces, at, end, theme) })
+      and if pieces[at] is :hymn(_) {
+        any later in at..min(end, pieces.size) { is_on(pieces[later], theme) }
+      }
+  }
+}
+
+// The run has all of the theme's hymns, and no others.
+spec fn is_reach(pieces: [Frozen<Piece>], start: Int, end: Int, theme: Str) -> Bool {
+  is_clear(pieces, start, end, theme)
+    and (every at in 0..pieces.size {
+      if is_on(pieces[at], theme) { start <= at < end }
+    })
+}
+
+// No theme has hymns on both sides of the cut.
+spec fn is_between_sections(pieces: [Frozen<Piece>], cut: Int) -> Bool {
+  every first in 0..pieces.size {
+    every last in 0..pieces.size {
+      if first < cut <= last { not share_a_theme(pieces[first], pieces[last]) }
+    }
+  }
+}
+
+// A hymn on this theme would split no other theme here, and no other would part it from its own.
+spec fn has_room_for(pieces: [Frozen<Piece>], cut: Int, theme: Str) -> Bool {
+  (every first in 0..pieces.size {
+    every last in 0..pieces.size {
+      if first < cut <= last and share_a_theme(pieces[first], pieces[last]) {
+        is_on(pieces[first], theme)
+      }
+    }
+  })
+    and every at in 0..pieces.size {
+      if is_on(pieces[at], theme) {
+        is_clear(pieces, at, cut, theme) and is_clear(pieces, cut, at, theme)
+      }
+    }
+}
+
+proof fn removing(pieces: [Frozen<Piece>], position: Int) {
+  require keeps_themes_together(pieces), 0 <= position < pieces.size
+  claim keeps_themes_together(pieces.without(position))
+}
+
+proof fn inserting(pieces: [Frozen<Piece>], cut: Int, piece: Frozen<Piece>) {
+  require keeps_themes_together(pieces), 0 <= cut <= pieces.size
+  require if piece is :hymn(hymn) { has_room_for(pieces, cut, hymn.theme) }
+  claim keeps_themes_together(pieces[..cut] + [piece] + pieces[cut..])
+}
+
+proof fn moving(pieces: [Frozen<Piece>], from: Int, to: Int, start: Int, end: Int) {
+  require keeps_themes_together(pieces), 0 <= start <= from < end <= pieces.size, start <= to < end
+  require if pieces[from] is :hymn(hymn) { is_reach(pieces, start, end, hymn.theme) }
+
+  spec others = pieces.without(from)
+  claim keeps_themes_together(others[..to] + [pieces[from]] + others[to..])
+
+  removing(pieces, from)
+  inserting(others, to, pieces[from])
+}
+
+proof fn swapping(
+  before: [Frozen<Piece>],
+  after: [Frozen<Piece>],
+  start: Int,
+  middle: Int,
+  end: Int,
+) {
+  require keeps_themes_together(before), 0 <= start <= middle <= end <= before.size
+  require is_between_sections(before, start),
+    is_between_sections(before, middle),
+    is_between_sections(before, end)
+  require after.size == before.size
+  require every at in 0..after.size {
+    after[at] == before[after_swap(at, start, start + end - middle, end)]
+  }
+
+  claim keeps_themes_together(after)
+}
