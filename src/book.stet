@@ -35,6 +35,15 @@ spec fn share_a_theme(one: Piece, other: Piece) -> Bool {
   one is :hymn(a) and other is :hymn(b) and a.theme == b.theme
 }
 
+spec fn is_on(piece: Piece, theme: Str) -> Bool { piece is :hymn(hymn) and hymn.theme == theme }
+
+// No hymn from `start` up to `end` is on another theme.
+spec fn is_clear(pieces: [Frozen<Piece>], start: Int, end: Int, theme: Str) -> Bool {
+  every at in 0..pieces.size {
+    if start <= at < end and pieces[at] is :hymn(_) { is_on(pieces[at], theme) }
+  }
+}
+
 // What book.json holds. It may have been edited by hand, so its themes may be split. Reading a Book
 // directly would test the claim above as it's written, which is far too slow for a whole hymnal.
 data SavedBook { setup: PageSetup, pieces: List<Frozen<Piece>> }
@@ -132,6 +141,12 @@ pub fn Book.move(edit self, from: Size, wanted: Size) -> Size {
   claim result < @pieces.size and @pieces[result] == (old @pieces)[from]
   claim @pieces.without(result) == (old @pieces).without(from)
 
+  // Only a hymn on another theme can stop it.
+  claim if wanted < @pieces.size and result != wanted {
+    (old @pieces)[from] is :hymn(hymn)
+      and not is_clear(old @pieces, min(from, wanted), max(from, wanted) + 1, hymn.theme)
+  }
+
   (first, last) = @move_range(from)
   to = wanted.clamp(first, last)
   proof moving(@pieces, from, to, first, last + 1)
@@ -146,7 +161,9 @@ pub fn Book.move_section(edit self, position: Size, direction: Direction) -> Siz
   require position < @pieces.size
   claim is_permutation(@pieces, old @pieces)
   claim if result is some(moved) {
-    moved < @pieces.size and @pieces[moved] == (old @pieces)[position]
+    moved < @pieces.size
+      and @pieces[moved] == (old @pieces)[position]
+      and if direction is :earlier { moved < position } else { moved > position }
   } else {
     @pieces == old @pieces
   }

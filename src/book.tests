@@ -92,6 +92,37 @@ test "themes stay together however things are moved" (
   }
 }
 
+// Returns the readings at the very front, and then each section with the readings in it or after
+// it.
+fn sections_of(book: Book) -> List<List<Text>> {
+  var sections: List<List<Text>> = [[]], theme = ""
+  for piece in book.pieces {
+    if piece is :hymn(sung) and sung.theme != theme {
+      sections.push([])
+      theme = sung.theme
+    }
+
+    sections[sections.size - 1].push(piece.title())
+  }
+
+  sections
+}
+
+test "a section swaps with its neighbor, as in a list of sections" (sketches: List<Sketch>) {
+  book = sketched(sketches)
+  for position, piece in book.pieces {
+    for direction in Direction.all {
+      var expected = sections_of(book), moved = copy book
+      from = expected.find_where(section => section.has(piece.title())) else panic("it's missing")
+      to = if direction is :earlier { from - 1 } else { from + 1 }
+      can_swap = from > 0 and 0 < to < expected.size
+      if can_swap { expected.swap(from, to) }
+      expect (moved.move_section(position, direction) is not none) == can_swap
+      expect titles(moved) == expected.flat_map(section => copy section).join(" ")
+    }
+  }
+}
+
 test "a book reads back as it was saved" (sketches: List<Sketch>, setup: PageSetup) {
   book = sketched(sketches, setup)
   expect Book.from_json(book.to_json()) == book

@@ -1,15 +1,6 @@
 // Why each change to a book keeps its themes together.
 part of book
 
-spec fn is_on(piece: Piece, theme: Str) -> Bool { piece is :hymn(hymn) and hymn.theme == theme }
-
-// No hymn from `start` up to `end` is on another theme.
-spec fn is_clear(pieces: [Frozen<Piece>], start: Int, end: Int, theme: Str) -> Bool {
-  every at in 0..pieces.size {
-    if start <= at < end and pieces[at] is :hymn(_) { is_on(pieces[at], theme) }
-  }
-}
-
 // The last section before `end` is this theme's only one so far.
 spec fn is_open(pieces: [Frozen<Piece>], end: Int, theme: Str) -> Bool {
   every at in 0..min(end, pieces.size) {
@@ -20,9 +11,11 @@ spec fn is_open(pieces: [Frozen<Piece>], end: Int, theme: Str) -> Bool {
   }
 }
 
-// The run has all of the theme's hymns, and no others.
+// The run has all of the theme's hymns and no others, and can't be made longer.
 spec fn is_reach(pieces: [Frozen<Piece>], start: Int, end: Int, theme: Str) -> Bool {
   is_clear(pieces, start, end, theme)
+    and (start == 0 or not is_clear(pieces, start - 1, start, theme))
+    and (end == pieces.size or not is_clear(pieces, end, end + 1, theme))
     and (every at in 0..pieces.size {
       if is_on(pieces[at], theme) { start <= at < end }
     })
