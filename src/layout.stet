@@ -50,6 +50,18 @@ pub type Layout { pub readonly book: Book, pub readonly placements: List<Placeme
   claim every at in 1..@placements.size {
     follows(@placements[at - 1], @placements[at], @book.setup)
   }
+  // Every piece takes up room, and none is before the book's first page.
+  claim every placed in @placements {
+    placed.lines > 0 and placed.first_page >= @book.setup.first_page
+  }
+  // Space is left blank only at the end of a spread, and only if the next piece is too tall for it.
+  claim every at, placed in @placements {
+    is_packed(
+      placed,
+      start_of(placed, @book.setup) - end_of_all(@placements[..at], @book.setup),
+      @book.setup,
+    )
+  }
 
 spec fn hymn_count(pieces: [Frozen<Piece>]) -> Int { pieces.count(piece => piece is :hymn(_)) }
 
@@ -82,12 +94,31 @@ spec fn has_true_pages(placed: Placement, setup: PageSetup) -> Bool {
     and placed.last_page == left_page + (placed.start.line + placed.lines - 1) / setup.page_lines
 }
 
-spec fn lines_before(spot: Spot, setup: PageSetup) -> Int {
-  spot.spread * 2 * setup.page_lines + spot.line
+// These count lines from the top of page 0, as if the book were one long scroll.
+pub spec fn top_of(page: Int, setup: PageSetup) -> Int { page * setup.page_lines }
+
+pub spec fn start_of(placed: Placement, setup: PageSetup) -> Int {
+  top_of(2 * placed.start.spread, setup) + placed.start.line
+}
+
+pub spec fn end_of(placed: Placement, setup: PageSetup) -> Int {
+  start_of(placed, setup) + placed.lines
+}
+
+pub spec fn end_of_all(placements: [Placement], setup: PageSetup) -> Int {
+  if placements.last() is some(last) {
+    end_of(last, setup)
+  } else {
+    top_of(setup.first_page, setup)
+  }
 }
 
 spec fn follows(earlier: Placement, later: Placement, setup: PageSetup) -> Bool {
-  lines_before(earlier.start, setup) + earlier.lines <= lines_before(later.start, setup)
+  end_of(earlier, setup) <= start_of(later, setup)
+}
+
+spec fn is_packed(placed: Placement, gap: Int, setup: PageSetup) -> Bool {
+  gap == 0 or (placed.start.line == 0 and 0 < gap < min(placed.lines, 2 * setup.page_lines))
 }
 
 pub fn Layout.of(take book: Book) -> Layout {
@@ -189,6 +220,11 @@ pub fn Layout.lender_number(self, placed: Placement) -> Size? {
 
 // The lines that were left blank so that the piece at this position could start on a fresh spread.
 pub fn Layout.gap_before(self, position: Size) -> Size {
+  require position < @placements.size
+  claim result
+    == start_of(@placements[position], @book.setup)
+      - end_of_all(@placements[..position], @book.setup)
+
   free = first_free_spot(@placements[..position], @book.setup)
   if @placements[position].start == free { 0 } else { spread_lines(@book.setup) - free.line }
 }
