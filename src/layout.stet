@@ -213,9 +213,22 @@ pub fn Placement.page_range(self) -> Text {
   if @first_page == @last_page { "{@first_page}" } else { "{@first_page}–{@last_page}" }
 }
 
-// If this hymn's tune is left out, returns the number of the hymn that prints it.
-pub fn Layout.lender_number(self, placed: Placement) -> Size? {
-  @placements[try placed.tune_from].number
+// If the tune of the hymn at this position is left out, returns the number of the hymn that prints
+// it.
+pub fn Layout.lender_number(self, position: Size) -> Size? {
+  require position < @placements.size
+
+  // A singer is sent to another hymn exactly when something is left out of this one.
+  claim (result is none) == (@placements[position].lines == @placements[position].piece.lines())
+
+  // There's a hymn with that number, and whichever has it prints the tune on the same spread.
+  claim if result is some(number) {
+    (any lender in @placements { lender.number == number }) and every lender in @placements {
+      if lender.number == number { sings_from(@placements[position], lender, @book.setup) }
+    }
+  }
+
+  @placements[try @placements[position].tune_from].number
 }
 
 // The lines that were left blank so that the piece at this position could start on a fresh spread.

@@ -45,6 +45,12 @@ test "a tune is printed once on a spread, whatever comes between its hymns" {
     == [(7, none), (2, none), (3, 0), (8, 0)]
 }
 
+test "a lender is named by its number, which readings don't count toward" {
+  layout =
+    Layout.of(book_of([reading("r", 1), hymn("a", 1), reading("s", 1), to_slane(6), to_slane(6)]))
+  expect [0, 1, 2, 3, 4].map(at => layout.lender_number(at)) == [none, none, none, none, 2]
+}
+
 test "a tune is printed again after a page turn" {
   expect sharing([to_slane(12), to_slane(12)]) == [(12, none), (8, 0)]
   expect sharing([to_slane(12), to_slane(13)]) == [(12, none), (13, none)]

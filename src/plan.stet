@@ -53,7 +53,7 @@ fn describe(layout: Layout, page: Page, part: Part) -> Text {
   label = if placed.number is some(number) { "{number}" } else { "Reading:" }
   note = if page.number != placed.first_page {
     if page.number % 2 == 0 { " (continued AFTER A PAGE TURN)" } else { " (continued)" }
-  } else if layout.lender_number(placed) is some(lender) {
+  } else if layout.lender_number(part.position) is some(lender) {
     " (words only, to the tune at {lender})"
   } else {
     ""

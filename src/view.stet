@@ -120,7 +120,7 @@ fn advice(app: App) {
   }
 
   tune = placed.piece.tune() else return ui.label("")
-  var text = if layout.lender_number(placed) is some(lender) {
+  var text = if layout.lender_number(app.selected) is some(lender) {
     "Sharing the tune at {lender} saves {tune.lines.with_noun("line", "lines")}. "
   } else {
     ""
@@ -170,7 +170,6 @@ fn gap_text(layout: Layout, at: Size) -> Text {
 }
 
 fn tune_text(layout: Layout, at: Size) -> Text {
-  placed = layout.placements[at]
-  tune = placed.piece.tune() else return ""
-  if layout.lender_number(placed) is some(number) { "♪{number} {tune.name}" } else { tune.name }
+  tune = layout.placements[at].piece.tune() else return ""
+  if layout.lender_number(at) is some(number) { "♪{number} {tune.name}" } else { tune.name }
 }
