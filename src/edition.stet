@@ -10,6 +10,7 @@ pub type Edition {
   pub readonly pages: List<Page>,
   pub readonly index: List<Entry>,
 }
+  claim pages.shows(@pages, @layout)
   claim first_lines.agrees(@index, @layout.placements)
 
 pub fn Edition.of(take book: Book) -> Edition {

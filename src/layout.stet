@@ -88,7 +88,7 @@ spec fn sings_from(borrower: Placement, lender: Placement, setup: PageSetup) -> 
     and is_whole(lender, setup)
 }
 
-spec fn has_true_pages(placed: Placement, setup: PageSetup) -> Bool {
+pub spec fn has_true_pages(placed: Placement, setup: PageSetup) -> Bool {
   left_page = 2 * placed.start.spread
   placed.first_page == left_page + placed.start.line / setup.page_lines
     and placed.last_page == left_page + (placed.start.line + placed.lines - 1) / setup.page_lines
