@@ -1,8 +1,10 @@
 // A book with all that's worked out from it. The screen and the printed plan both read one of
 // these, and a change to the book makes a new one, so no part of it can be out of date.
+part proofs/edition
+
 import ./book { Book }
 import ./first_lines { Entry, index_of }
-import ./layout { Layout }
+import ./layout { Layout, end_of, end_of_all, start_of, top_of }
 import ./pages { Page, paginate }
 
 pub type Edition {
@@ -24,10 +26,37 @@ pub fn Edition.page(self, number: Int) -> read Page? {
   @pages.get(number - @layout.book.setup.first_page)
 }
 
-pub fn Edition.wasted_lines(self) -> Size { @pages.sum(page => page.wasted) }
+// A line is wasted if it's inside the book and nothing is printed on it. This looks only at where
+// the pieces are, and knows nothing of how the pages count their waste.
+pub spec fn is_wasted(layout: Layout, line: Int) -> Bool {
+  setup = layout.book.setup
+  top_of(setup.first_page, setup) <= line < end_of_all(layout.placements, setup)
+    and every placed in layout.placements {
+      line < start_of(placed, setup) or line >= end_of(placed, setup)
+    }
+}
+
+// The wasted lines on `count` pages, from the one numbered `first`.
+pub spec fn waste_on_pages(layout: Layout, first: Int, count: Int) -> Int {
+  setup = layout.book.setup
+  range_list(top_of(first, setup), top_of(first + count, setup))
+    .count(line => is_wasted(layout, line))
+}
+
+pub fn Edition.wasted_lines(self) -> Size {
+  claim result == waste_on_pages(@layout, @layout.book.setup.first_page, @pages.size)
+
+  proof waste_adds_up(self, @pages.size)
+  @pages.sum(page => page.wasted)
+}
 
 // Spread n is pages 2n and 2n + 1.
 pub fn Edition.wasted_on(self, spread: Int) -> Size {
+  claim result == waste_on_pages(@layout, 2 * spread, 2)
+
+  proof page_waste(self, 2 * spread)
+  proof page_waste(self, 2 * spread + 1)
+  proof one_more_page(@layout, 2 * spread, 1)
   (@page(2 * spread)?.wasted else 0) + (@page(2 * spread + 1)?.wasted else 0)
 }
 

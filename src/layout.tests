@@ -1,5 +1,5 @@
 import ./pieces { Tune }
-import ./samples { Sketch, book_of, hymn, reading, sketched, small_pages }
+import ./samples { Sketch, SmallPage, book_of, hymn, reading, sketched, small_pages }
 
 // Returns the pages of each hymn, on pages of ten lines.
 fn pages_of(heights: [pieces.Lines], first_page: book.FirstPage = 2) -> Text {
@@ -66,8 +66,6 @@ test "a hymn that crosses a turn neither lends its tune nor borrows one" {
   expect sharing([to_slane(22), to_slane(6)]) == [(22, none), (6, none)]
   expect sharing([to_slane(6), to_slane(22)]) == [(6, none), (22, none)]
 }
-
-type SmallPage = Int where 10 <= it <= 16
 
 // A slow typesetter, which writes down the page that each line of the book is on. It tries a piece
 // at each blank line in turn, until it has no more page turns than its height makes necessary.

@@ -23,6 +23,7 @@ pub fn titles(book: Book) -> Text { book.pieces.map(piece => piece.title()).join
 pub type Theme = advent | easter | harvest
 pub type TuneName = hyfrydol | slane
 pub type ShortLines = Int where 1 <= it <= 14
+pub type SmallPage = Int where 10 <= it <= 16
 
 pub type Sketch =
   | hymn(theme: Theme, words: ShortLines, tune: (TuneName, ShortLines)?)

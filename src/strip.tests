@@ -1,6 +1,7 @@
 import ./book { PageSetup }
+import ./layout { Layout }
 import ./pieces { Piece, Tune }
-import ./samples { Sketch, book_of, hymn, reading, sketched }
+import ./samples { Sketch, SmallPage, book_of, hymn, reading, sketched }
 
 fn drawn(pieces: [Piece], selected: Size, size: (Int, Int)) -> Text {
   var frame = Frame.new(size)
@@ -26,6 +27,65 @@ test "the strip shows each hymn, shared tune, reading and gap" {
     "│      │░░░░░░│ │      │      │",
     "└─ 6 wasted ──┘ └──────┴──────┘",
   ]
+}
+
+test "the waste under a spread counts both of its pages, and none after the last piece" {
+  expect drawn([hymn("a", 4), hymn("b", 17), hymn("c", 35)], 0, (64, 7)).lines() == [
+    " Praise          Praise          Praise          Praise",
+    "┌2─────┬─────3┐ ┌4─────┬─────5┐ ┌6─────┬─────7┐ ┌8─────┬─────9┐",
+    "│1     │░░░░░░│ │2     │…2    │ │3 !   │…3    │ │…3    │…3    │",
+    "│      │░░░░░░│ │      │      │ │      │      │ │      │      │",
+    "│░░░░░░│░░░░░░│ │      │      │ │      │      │ │      │      │",
+    "│░░░░░░│░░░░░░│ │      │░░░░░░│ │      │      │ │      │      │",
+    "└─ 16 wasted ─┘ └─ 3 wasted ──┘ └──────┴──────┘ └──────┴──────┘",
+  ]
+}
+
+// Inks each line that a piece is on, and returns how many are left blank on each page, by its
+// number.
+fn blank_lines(layout: Layout) -> Map<Int, Int> {
+  setup = layout.book.setup
+  var is_inked = List<Bool>(), blank = Map<Int, Int>()
+  for placed in layout.placements {
+    start = (2 * placed.start.spread - setup.first_page) * setup.page_lines + placed.start.line
+    is_inked.grow_to(start, false)
+    is_inked.grow_by(placed.lines, true)
+  }
+
+  for at, page in is_inked.chunks(setup.page_lines).list() {
+    blank[setup.first_page + at] = page.count(has_ink => not has_ink)
+  }
+
+  blank
+}
+
+test "each spread is drawn with its page numbers, and the lines that are blank on it" (
+  first: Sketch,
+  rest: List<Sketch>,
+  page_lines: SmallPage,
+  first_page: book.FirstPage,
+) {
+  edition = Edition.of(sketched([first] + rest, PageSetup { page_lines, first_page }))
+  blank = blank_lines(edition.layout)
+  spreads = (first_page + blank.size - 1) / 2 - first_page / 2 + 1
+  var frame = Frame.new((spreads * 16, 7))
+  draw(edit frame, edition, 0)
+  rows = frame.text().lines().map(row => row.pad_end(spreads * 16).char_list())
+  for at in 0..spreads {
+    left_page = first_page / 2 * 2 + 2 * at
+    for side in 0..2 {
+      (page, column) = (left_page + side, at * 16 + 1 + side * 7)
+      expect number_in(rows[1][column..column + 6]) == if blank.has(page) { page } else { none }
+      expect (rows[5][column] == '░') == ((blank.get(page) else 0) > 0)
+    }
+
+    wasted = (blank.get(left_page) else 0) + (blank.get(left_page + 1) else 0)
+    expect (number_in(rows[6][at * 16..at * 16 + 15]) else 0) == wasted
+  }
+}
+
+fn number_in(cells: [Char]) -> Int? {
+  cells.filter(cell => cell.is_digit()).map(digit => "{digit}").join("").to_int()
 }
 
 test "it follows the selection through a long book" {

@@ -21,7 +21,7 @@ spec fn are_filled(pages: [Page], placements: [Placement], setup: PageSetup) -> 
   }
 }
 
-proof fn spans_its_pages(placed: Placement, setup: PageSetup) {
+pub proof fn spans_its_pages(placed: Placement, setup: PageSetup) {
   require layout.has_true_pages(placed, setup), placed.lines > 0
   claim start_of(placed, setup)
     == top_of(placed.first_page, setup) + placed.start.line % setup.page_lines
