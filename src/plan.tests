@@ -1,5 +1,5 @@
-import ./book { PageSetup }
-import ./pieces { Tune }
+import ./book { Book, PageSetup }
+import ./pieces { Piece, Tune }
 import ./samples { Sketch, book_of, hymn, reading, sketched }
 
 test "the whole document" {
@@ -72,4 +72,142 @@ test "the index leads to each hymn in the list of numbers and in the page plan" 
     expect before.split_text("Page ").list().last() is some(heading)
       and heading.starts_with("{page} (")
   }
+}
+
+// A piece as the page plan has it. `note` is what follows its title on its first page.
+data Printed { label: Text, title: Text, note: Text, pages: List<Int>, lines: Int }
+
+data PagePlan { pieces: List<Printed> = [], pages: Int = 0, blank_lines: Int = 0 }
+
+fn between(document: Str, heading: Str, next_heading: Str) -> Str {
+  (_, some(rest)) = document.cut_text(heading) else panic("it has no {heading}")
+  rest.cut_text(next_heading).0
+}
+
+// Reads the page plan as a typesetter would, and expects each line of each page to be there once.
+fn read_page_plan(document: Str, setup: PageSetup) -> PagePlan {
+  var plan = PagePlan {}, line: Int = setup.page_lines, is_blank = false
+  for row in between(document, "PAGE PLAN", "INDEX").lines().filter(row => not row.is_blank()) {
+    words = row.words().list()
+    if words[0] == "Page" {
+      number = setup.first_page + plan.pages
+      expect line == setup.page_lines
+      expect row.starts_with("Page {number} ({["left", "right"][number % 2]})")
+      (plan.pages, line) = (plan.pages + 1, 0)
+      continue
+    }
+
+    (first, last) = words[1].cut_text("–")
+    foot = (last else first).to_int() else panic("a row begins with its lines")
+    expect first.to_int() == line + 1 and line < foot <= setup.page_lines
+    is_blank = words[2..] == ["blank"]
+    if is_blank {
+      plan.blank_lines += foot - line
+    } else {
+      plan.add_row(words[2..], setup.first_page + plan.pages - 1, foot - line)
+    }
+
+    line = foot
+  }
+
+  expect not is_blank
+  plan
+}
+
+fn PagePlan.add_row(edit self, words: [Str], page: Int, lines: Int) {
+  (label, title, note) = (words[0], words[1], words[2..].join(" "))
+  if not note.starts_with("(continued") {
+    return @pieces.push(Printed { label, title, note, pages: [page], lines })
+  }
+
+  edit piece = @pieces[@pieces.size - 1]
+  expect piece.label == label and piece.title == title and piece.pages.last() == page - 1
+  expect note == if page % 2 == 0 { "(continued AFTER A PAGE TURN)" } else { "(continued)" }
+  piece.pages.push(page)
+  piece.lines += lines
+}
+
+fn Printed.turns(self) -> Int { @pages[1..].count(page => page % 2 == 0) }
+
+// Holds the document against the book and the rules, and uses nothing from the layout.
+fn check_document(book: Book) {
+  document = text(Edition.of(book))
+  plan = read_page_plan(document, book.setup)
+  expect plan.pieces.map(printed => printed.title) == book.pieces.map(piece => "{piece.title()}")
+
+  var hymns = 0, shared = 0, listed = List<Text>(), indexed = List<Text>()
+  for at, piece in book.pieces {
+    printed = plan.pieces[at]
+    expect (printed.turns() == 0) == (printed.lines <= 2 * book.setup.page_lines)
+    if printed.note.is_empty() {
+      expect printed.lines == piece.lines()
+    } else {
+      check_shared_tune(book, plan, at)
+      shared += 1
+    }
+
+    if piece is :hymn(sung) {
+      hymns += 1
+      expect printed.label == "{hymns}"
+      listed.push_unique(sung.theme)
+      listed.push("{hymns} {sung.first_line}{sung.tune.map(tune => " ({tune.name})") else ""}")
+      indexed.push("{sung.first_line} {hymns} {printed.pages[0]}")
+    } else {
+      expect printed.label == "Reading:"
+    }
+  }
+
+  expect rows_of(between(document, "HYMN NUMBERS", "PAGE PLAN")) == listed
+  expect rows_of(between(document, "FIRST LINES", "the end"))[1..].sorted() == indexed.sorted()
+
+  too_tall = plan.pieces.count(printed => printed.turns() > 0)
+  var totals: List<Int> = [hymns, plan.pages, plan.blank_lines, shared]
+  if too_tall > 0 { totals.push(too_tall) }
+  expect document.lines()[0].replace(",", "").words().filter_map(word => word.to_int()) == totals
+}
+
+fn check_shared_tune(book: Book, plan: PagePlan, at: Size) {
+  printed = plan.pieces[at]
+  tune = book.pieces[at].tune() else panic("it has no tune to leave out")
+  source = plan.pieces.find_where(
+    other => printed.note == "(words only, to the tune at {other.label})"
+  ) else panic("no hymn has the number in {printed.note}")
+  lender = plan.pieces[source]
+  expect printed.lines == book.pieces[at].lines() - tune.lines
+  expect book.pieces[source].tune()?.name == tune.name
+    and lender.lines == book.pieces[source].lines()
+  expect (lender.pages + printed.pages).all(page => page / 2 == printed.pages[0] / 2)
+}
+
+fn rows_of(section: Str) -> List<Text> {
+  section.lines().filter(row => not row.is_blank()).map(row => row.words().list().join(" "))
+}
+
+type RoomyPage = Int where 10 <= it <= 40
+
+test "the document keeps every rule, to someone who has only it and the book" (
+  sketches: List<Sketch>,
+  page_lines: RoomyPage,
+  first_page: book.FirstPage,
+) {
+  check_document(sketched(sketches, PageSetup { page_lines, first_page }))
+}
+
+test "it does so for tunes that are shared after readings, and for the tallest hymn" {
+  (slane, helmsley) = (Tune { name: "Slane", lines: 2 }, Tune { name: "Helmsley", lines: 3 })
+  order: List<Piece> = [
+    reading("Preface", 1),
+    hymn("Abide", 2, "Lent"),
+    hymn("Be", 4, "Lent", slane),
+    reading("Psalm", 1),
+    hymn("Come", 4, "Lent", helmsley),
+    hymn("Dear", 4, "Advent", slane),
+    hymn("Ever", 4, "Advent", helmsley),
+    hymn("For", 999, "Easter", slane),
+    hymn("God", 19, "Easter", slane),
+  ]
+  check_document(book_of(order, PageSetup {
+    page_lines: each(10, 11, 999),
+    first_page: each(1, 2),
+  }))
 }
