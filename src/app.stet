@@ -67,8 +67,15 @@ pub fn App.redo(edit self) {
   @show(version.book.value, version.selected)
 }
 
+// The books have the same pages and the same pieces, in any order.
+spec fn is_reordered(after: Book, before: Book) -> Bool {
+  after.setup == before.setup and is_permutation(after.pieces, before.pieces)
+}
+
 // Selects a position. A piece that's being carried comes along, as far as it may.
 pub fn App.go_to(edit self, position: Size) {
+  claim is_reordered(@book(), (old self).book())
+
   if position == @selected { return }
   if not @is_carrying() {
     @selected = position
@@ -83,6 +90,8 @@ pub fn App.go_to(edit self, position: Size) {
 
 // Goes to the first piece that starts on the previous spread, or on the next.
 pub fn App.turn_page(edit self, direction: Direction) {
+  claim is_reordered(@book(), (old self).book())
+
   spread = @current()?.start.spread else return
   placements = @edition.layout.placements
   neighbor = match direction {
@@ -120,6 +129,8 @@ pub fn App.extra_waste(self) -> Int? {
 }
 
 pub fn App.move_section(edit self, direction: Direction) {
+  claim is_reordered(@book(), (old self).book())
+
   if @current() is none { return }
   var book = copy @book()
   if book.move_section(@selected, direction) is some(position) {
@@ -130,12 +141,16 @@ pub fn App.move_section(edit self, direction: Direction) {
 }
 
 pub fn App.go_to_gap(edit self) {
+  claim is_reordered(@book(), (old self).book())
+
   position = gaps.next_gap(@edition.layout, @selected)
     else return @notice.add("There's no gap after any piece.")
   @go_to(position)
 }
 
 pub fn App.fill_gap(edit self) {
+  claim is_reordered(@book(), (old self).book())
+
   if @current() is none { return }
   var book = copy @book()
   gap = gaps.next_gap_for(book, @selected)
@@ -164,6 +179,12 @@ pub fn App.submit_form(edit self) -> Field? {
 }
 
 pub fn App.remove_selected(edit self) {
+  spec before = (old self).book()
+  claim @book().setup == before.setup
+  claim if old @selected < before.pieces.size {
+    @book().pieces == before.pieces.without(old @selected)
+  }
+
   placed = @current() else return
   @notice = "Removed “{placed.piece.title()}”. Press u to bring it back."
   var book = copy @book()

@@ -53,6 +53,15 @@ pub fn Form.fields(self) -> List<Field> {
 
 // Returns the changed book, and the position to select in it.
 pub fn Form.apply(self, take book: Book) -> (Book, Size) {
+  // It changes only the page setup, or only the one piece that it adds or replaces.
+  claim if succeeds and @kind is :page_setup { result.0.pieces == (old book).pieces }
+  claim if succeeds and @kind is not :page_setup {
+    others = if @is_new { (old book).pieces[..] } else { (old book).pieces.without(@position) }
+    result.0.setup == (old book).setup
+      and result.1 < result.0.pieces.size
+      and result.0.pieces.without(result.1) == others
+  }
+
   if @kind is :page_setup {
     book.setup = fields.parse_setup(@typed)
     return (book, @position)
