@@ -93,6 +93,15 @@ test "it follows the selection through a long book" {
   expect strip.lines()[1] == "┌48────┬────49┐ ┌50────┬────51┐ ┌52────┬────53┐"
 }
 
+test "the selected piece is in view and highlighted, wherever it is" {
+  edition = Edition.of(book_of(List.filled(9, hymn("x", 20))))
+  selected = each(0..9)
+  var frame = Frame.new((each(15, 31, 48), 5))
+  draw(edit frame, edition, selected)
+  highlighted = frame.runs()[2].filter(run => run.style == selected_style)
+  expect highlighted.map(run => run.text.trim()) == ["{selected + 1}", "…{selected + 1}"]
+}
+
 test "a crowded page still shows its gap and the selected piece" {
   order = List.filled(19, hymn("x", 1)) + [hymn("y", 5)]
   strip = drawn(order, 16, (16, 5))

@@ -59,6 +59,54 @@ test "the screen lists the running order, with numbers and pages" {
   expect desk.shows("1 Come Advent Helmsley 12 2–3") and desk.shows("¶ Psalm (reading) 3 7")
 }
 
+// The readings set each hymn's number apart from its position. This is Preface, Abide, Be, Psalm,
+// Come | Dear.
+fn with_readings() -> Desk {
+  slane = Tune { name: "Slane", lines: 2 }
+  Desk.new(book_of([
+    reading("Preface", 1),
+    hymn("Abide", 3, "Lent"),
+    hymn("Be", 5, "Lent", slane),
+    reading("Psalm", 2),
+    hymn("Come", 6, "Lent", slane),
+    hymn("Dear", 12, "Easter", Tune { name: "Repton", lines: 3 }),
+  ]))
+}
+
+fn Desk.rows_from(self, first: Str, count: Size) -> List<Text> {
+  rows = @rows.map(row => "{row.replace("│", "").trim()}")
+  start = rows.find(first) else panic("there's no row {first} in {rows}")
+  copy rows[start..start + count]
+}
+
+test "the running order gives hymns' numbers, and not their positions" {
+  expect with_readings().rows_from("¶ Preface (reading) 1 2", 6)[1..] == [
+    "1 Abide Lent 3 2",
+    "2 Be Lent Slane 5 2",
+    "¶ Psalm (reading) 2 2–3",
+    "3 Come Lent ♪2 Slane 4 3 5",
+    "4 Dear Easter Repton 12 4–5",
+  ]
+}
+
+test "so do the strip and the status line" {
+  var desk = with_readings()
+  desk.press(down.repeat(4))
+  expect desk.shows("Sharing the tune at 2 saves 2 lines. Slane is also the tune of 2.")
+  expect desk.shows("│3 ♪ │") and desk.shows("┐ ┌4─") and desk.shows("│ │4 │…4 │")
+}
+
+test "so does the index, which goes to the hymn that has the number or the tune" {
+  var desk = with_readings()
+  desk.press("i")
+  expect desk.rows_from("Abide 1 2", 4)[1..]
+    == ["Be Slane 2 2", "Come Slane 3 3", "Dear Repton 4 4"]
+
+  (query, title) = each(("1", "Abide"), ("3", "Come"), ("slane", "Be"), ("repton", "Dear"))
+  desk.press("{query}\r")
+  expect desk.app.screen is :order and desk.app.current()?.piece.title() == title
+}
+
 test "carrying a hymn renumbers the book as it goes, and says what that saves" {
   desk = after("{down} {down}")
   expect desk.shows("2 Hark Advent ♪1 Helmsley 6 3") and desk.shows("3 Wake Advent 9 4")
@@ -70,6 +118,14 @@ test "Space leaves a piece where it was carried, and Esc puts it back" {
   expect after(" {down} {down}").order() == "Wake Come Hark Rise Psalm"
   desk = after(" {down}{down}{escape}")
   expect desk.app.book() == sample() and desk.app.selected == 0
+}
+
+// Otherwise Esc would throw away a change that was made meanwhile, and it couldn't be undone.
+test "while a piece is carried, no key changes the book in another way" {
+  key = each("D", "\x1b[3~", "]", "f", "u", "U", "a", "r", "e", "p")
+  desk = after("{end}Dr1\t1\ru\x1b[H {down}{key}")
+  expect desk.order() == "Wake Come Hark Rise" and desk.app.screen is :order
+  expect desk.app.is_carrying()
 }
 
 test "a hymn that's carried stops at the end of its section" {
@@ -163,6 +219,7 @@ test "the page setup lays the book out again" {
 }
 
 test "removing a hymn closes the gap in the numbers, and can be undone" {
+  expect after("{down}D").order() == "Come Hark Rise Psalm"
   expect after("D").shows("1 Wake") and after("Du").app.book() == sample()
   expect after("{end}D").app.selected == 3 and after("DDDDDD").shows("The book is empty.")
 }
