@@ -4,8 +4,8 @@ import server/scenarios {
   HostProcess, becomes_true, power_loss, read_file, run_command, set_disk_fault, start_command,
   wait, write_file,
 }
-import ./book { Book }
-import ./samples { book_of, hymn, titles }
+import ./book { Book, PageSetup }
+import ./samples { book_of, hymn, reading, titles }
 
 with scenarios
 
@@ -14,9 +14,9 @@ const original = "Abide with me Be thou my vision"
 const swapped = "Be thou my vision Abide with me"
 const swap_keys = " \x1b[B "
 
-fn saved_order() -> Text {
-  titles(Book.from_json(read_file(book_path) else panic("no book")))
-}
+fn saved_book() -> Book { Book.from_json(read_file(book_path) else panic("no book")) }
+
+fn saved_order() -> Text { titles(saved_book()) }
 
 fn with_book(scene: fn()) {
   saved = book_of([hymn("Abide with me", 12), hymn("Be thou my vision", 14)]).to_json()
@@ -113,6 +113,44 @@ test "a change is saved within a second, and outlasts a power cut" {
   })
 }
 
+test "it's saved just as soon while a piece is carried, another screen is open or keys keep coming" {
+  with_book(() => {
+    program = start_hymnal()
+    program.type_text(each(" \x1b[B", "{swap_keys}i", "{swap_keys}a", "{swap_keys}?"))
+    for _ in 0..20 {
+      program.type_text("x")
+      wait(50ms)
+    }
+
+    power_loss()
+    expect saved_order() == swapped
+  })
+}
+
+test "a change that leaves the order alone is saved too" {
+  with_book(() => {
+    program = start_hymnal()
+    program.type_text("p\t\x157\r")
+    expect becomes_true(1s, () => saved_book().setup.first_page == 7 and plan_has("Page 7"))
+    program.type_text("e\t\t\x153\r")
+    expect becomes_true(1s, () => saved_book().pieces[0].lines() == 3 and plan_has("lines 1–3 "))
+  })
+}
+
+test "a plan that can't be written is reported, and doesn't hold up the book" {
+  with_book(() => {
+    write_file("ours/page-plan.txt/in-the-way", "")
+    program = start_hymnal()
+    program.type_text(swap_keys)
+    expect becomes_true(
+      1s,
+      () => saved_order() == swapped and screen(program).contains("Not saved"),
+    )
+    program.type_text("q")
+    expect program.wait_for_exit(5s) == 1
+  })
+}
+
 test "the work is saved when the terminal hangs up or the program is told to stop" {
   with_book(() => {
     program = start_hymnal()
@@ -184,6 +222,19 @@ test "--import starts a new book, but never replaces one" {
     refused = run_command("ours --import list.csv")
     expect refused.exit_code == 1 and refused.stderr.contains("has a book already")
     expect saved_order() == original
+  })
+}
+
+test "--import keeps an empty book's page setup, and won't replace even one reading" {
+  with_book(() => {
+    write_file("list.csv", "first line,theme,lines\nJesus lives,Easter,20\n")
+    setup = PageSetup { page_lines: 33, first_page: 8 }
+    write_file(book_path, book_of([reading("Preface", 3)], setup).to_json())
+    expect run_command("ours --import list.csv").stderr.contains("has a book already")
+
+    write_file(book_path, Book.new(setup).to_json())
+    quit(start_hymnal("ours --import list.csv"))
+    expect saved_order() == "Jesus lives" and saved_book().setup == setup
   })
 }
 
