@@ -9,7 +9,7 @@ import extra/term_ui as ui
 import ./app { App }
 import ./book { Book }
 import ./hymn_list
-import ./store { Store }
+import ./store
 import ./view
 
 // Puts the hymnal in FOLDER in order, and saves it as it changes. The folder is made if it's new.
@@ -26,21 +26,20 @@ const save_interval = 500ms
 const time_to_stop = 5s
 
 type Failure { message: LogLine }
-type State { app: App, store: Store }
 
 // The meeting can go on after a failure, which stays on the screen until a save works.
-fn autosave(folder: Path, edit state: State) {
+fn autosave(folder: Path, edit app: App) {
   if not ui.every("save", save_interval) { return }
-  state.app.save_failure = none
-  state.store.save_changes(folder, state.app.edition) catch e { state.app.save_failure = "{e}" }
+  app.save_failure = none
+  store.save_changes(folder, app.edition) catch e { app.save_failure = "{e}" }
 }
 
 // Takes over the terminal, runs the view until it ends, and then puts the terminal back.
-fn run_on_screen(folder: Path, edit state: State) -> ui.Ending {
+fn run_on_screen(folder: Path, edit app: App) -> ui.Ending {
   (ending, received) = terminal.full_screen(time_to_stop, screen => with ScreenIo = screen.io() {
-    ui.run(edit state, (edit draft, edit provider) => with ui.View = edit provider {
+    ui.run(edit app, (edit draft, edit provider) => with ui.View = edit provider {
       autosave(folder, edit draft)
-      view.show(edit draft.app)
+      view.show(edit draft)
     })
   }) catch e {
     fail Failure { message: "can't use the terminal: {e}" }
@@ -75,19 +74,21 @@ fn run(options: Options) -> ui.Ending {
     fail Failure { message: "can't open the folder: {e}" }
   }
 
-  (saved, opened) = store.load(folder) catch e {
+  (saved, contents) = store.load(folder) catch e {
     fail Failure { message: "can't read {store.book_file}: {e}" }
   }
 
   book = if options.list is some(list) { import_list(list.path(), saved) } else { saved }
-  var state = State { app: App.new(book), store: opened }
-  ending = run_on_screen(folder, edit state)
-  state.store.save_changes(folder, state.app.edition) catch e {
-    Console.print(state.app.book().to_json())
-    fail Failure { message: "can't save, so {store.book_file} is printed above: {e}" }
-  }
+  var app = App.new(book)
+  with store.Files = take contents {
+    ending = run_on_screen(folder, edit app)
+    store.save_changes(folder, app.edition) catch e {
+      Console.print(app.book().to_json())
+      fail Failure { message: "can't save, so {store.book_file} is printed above: {e}" }
+    }
 
-  ending
+    ending
+  }
 }
 
 fn main() -> u8 {

@@ -213,6 +213,38 @@ test "whatever fails, the book is the old one or the new, and the new after a cl
   })
 }
 
+// A save that fails may still have replaced the file, so the undo has to be written as well.
+test "whatever fails, a change that was undone isn't in the files after a clean exit" {
+  with_book(() => {
+    program = start_hymnal()
+    wait(600ms)
+    simulate(() => {
+      program.type_text(swap_keys)
+      wait(500ms)
+    })
+
+    program.type_text("uq")
+    if program.wait_for_exit(1m) == 0 {
+      expect saved_order() == original and plan_has("1  Abide with me")
+    }
+  })
+}
+
+test "an undo is saved, though a panic in the save before it rolled the screen's state back" {
+  with_book(() => {
+    program = start_hymnal()
+    wait(600ms)
+    simulate(replay: "cancel(Disk.sync_yielding, 2), task_panic(Disk.sync, 1)", () => {
+      program.type_text(swap_keys)
+      wait(500ms)
+    })
+
+    expect saved_order() == swapped
+    program.type_text("u")
+    expect becomes_true(1s, () => saved_order() == original)
+  })
+}
+
 test "--import starts a new book, but never replaces one" {
   with_book(() => {
     write_file("list.csv", "first line,theme,lines\nJesus lives,Easter,20\n")

@@ -7,9 +7,23 @@ import ./plan
 pub const book_file = "book.json"
 const plan_file = "page-plan.txt"
 
+type File = book | plan
+
 // The books that the two files are known to hold. The plan isn't trusted at the start, since the
 // last run may have been cut short, or the book edited by hand.
-pub type Store { saved: Frozen<Book>?, planned: Frozen<Book>? = none }
+pub type Contents { books: Map<File, Frozen<Book>> = Map() }
+
+// After a panic, the event loop puts its state back as it was, but the files stay as they are. So
+// what's known of them is kept in a port, and not in that state.
+pub shared port Files = Contents { holds, forget, record }
+
+fn Contents.holds(self, file: File, book: Book) -> Bool {
+  @books.get(file) is some(known) and known.value == book
+}
+
+fn Contents.forget(edit self, file: File) { _ = @books.swap_remove(file) }
+
+fn Contents.record(edit self, file: File, take book: Frozen<Book>) { @books[file] = book }
 
 // Makes the folder if it's new, and keeps out other copies of the program, which would save over
 // this one's work.
@@ -19,27 +33,27 @@ pub fn lock(folder: Path) -> io.Lock {
 }
 
 // Only a missing file counts as an empty book, since the next save would erase a damaged one.
-pub fn load(folder: Path) -> (Book, Store) {
+pub fn load(folder: Path) -> (Book, Contents) {
   saved = io.read("{folder}/{book_file}") catch io.Error { reason: :missing, .. } {
-    return (Book.new(), Store { saved: none })
+    return (Book.new(), Contents {})
   }
 
   book = Book.from_json(saved)
-  (book, Store { saved: Frozen.of(book) })
+  (book, Contents { books: Map.of_pairs([(File.book, Frozen.of(book))]) })
 }
 
 // The book goes first, since the plan can be made again from it.
-pub fn Store.save_changes(edit self, folder: Path, edition: Edition) {
+pub fn save_changes(folder: Path, edition: Edition) {
   book = edition.layout.book
-  refresh("{folder}/{book_file}", edit @saved, book, () => book.to_json())
-  refresh("{folder}/{plan_file}", edit @planned, book, () => plan.text(edition))
+  refresh(:book, "{folder}/{book_file}", book, () => book.to_json())
+  refresh(:plan, "{folder}/{plan_file}", book, () => plan.text(edition))
 }
 
-fn refresh(path: Path, edit held: Frozen<Book>?, book: Book, contents: fn() -> Text) {
-  if held is some(known) and known.value == book { return }
+fn refresh(file: File, path: Path, book: Book, contents: fn() -> Text) {
+  if Files.holds(file, book) { return }
 
-  // A save that fails may still have replaced the file.
-  held = none
+  // A save that fails or panics may still have replaced the file.
+  Files.forget(file)
   io.save(path, contents())
-  held = Frozen.of(book)
+  Files.record(file, Frozen.of(book))
 }
