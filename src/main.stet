@@ -65,6 +65,11 @@ fn import_list(path: Path, saved: Book) -> Book {
 }
 
 fn run(options: Options) -> ui.Ending {
+  // Nothing is saved over a book that's open in another window, or that couldn't be read.
+  claim before store.save_changes(_, _) { store.lock returned _ and store.load returned _ }
+
+  claim never uses files except [files.read, store.lock, store.save_changes]
+
   folder = options.folder.path()
   _lock = store.lock(folder) catch e {
     if e.reason is :busy {

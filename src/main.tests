@@ -1,4 +1,5 @@
 // These tests run the real main on a simulated machine.
+import unix
 import extra/tui
 import server/scenarios {
   HostProcess, becomes_true, power_loss, read_file, run_command, set_disk_fault, start_command,
@@ -156,8 +157,9 @@ test "the work is saved when the terminal hangs up or the program is told to sto
     program = start_hymnal()
     program.type_text(swap_keys)
     wait(50ms)
-    program.signal(each(:hup, :term))
-    expect program.wait_for_exit(10s) is not none and saved_order() == swapped
+    (signal, exit_code) = each((unix.SignalKind.hup, 129), (unix.SignalKind.term, 143))
+    program.signal(signal)
+    expect program.wait_for_exit(10s) == exit_code and saved_order() == swapped
   })
 }
 
