@@ -32,8 +32,9 @@ pub fn Piece.title(self) -> Str {
 
 // The height with nothing left out.
 pub fn Piece.lines(self) -> Lines {
-  // The layout's claims rely on this.
+  // The layout's claims rely on these.
   claim if self is :hymn(hymn) { result == hymn.lines }
+  claim if self is :reading(reading) { result == reading.lines }
 
   match self {
     :hymn(hymn) => hymn.lines
