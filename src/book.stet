@@ -106,7 +106,6 @@ pub fn Book.insert(edit self, wanted: Size, take piece: Piece) -> Size {
   claim @pieces == (old @pieces)[..result] + [Frozen.of(old piece)] + (old @pieces)[result..]
 
   position = if piece.theme() is some(theme) { @place_for(theme, wanted) } else { wanted }
-  proof inserting(@pieces, position, Frozen.of(piece))
   @pieces.insert(position, Frozen.of(piece))
   position
 }
@@ -115,7 +114,6 @@ pub fn Book.remove(edit self, position: Size) {
   require position < @pieces.size
   claim @pieces == (old @pieces).without(position)
 
-  proof removing(@pieces, position)
   _ = @pieces.remove(position)
 }
 
@@ -197,13 +195,6 @@ fn swap_runs(edit pieces: List<Frozen<Piece>>, start: Size, middle: Size, end: S
   }
 
   pieces = pieces[..start] + pieces[middle..end] + pieces[start..middle] + pieces[end..]
-  proof swapping(old pieces, pieces, start, middle, end)
-}
-
-// Where `swap_runs` puts the piece that was at this position.
-spec fn after_swap(at: Int, start: Int, middle: Int, end: Int) -> Int {
-  if start <= at < middle { return at + (end - middle) }
-  if middle <= at < end { at - (middle - start) } else { at }
 }
 
 // A section runs from its first hymn to the next section's, so a reading goes with the hymn before

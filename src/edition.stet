@@ -56,7 +56,6 @@ pub fn Edition.wasted_on(self, spread: Int) -> Size {
 
   proof page_waste(self, 2 * spread)
   proof page_waste(self, 2 * spread + 1)
-  proof one_more_page(@layout, 2 * spread, 1)
   (@page(2 * spread)?.wasted else 0) + (@page(2 * spread + 1)?.wasted else 0)
 }
 

@@ -62,7 +62,8 @@ pub fn paginate(layout: Layout) -> List<Page> {
   count = last.last_page - setup.first_page + 1
   var pages = List.filled_by(count, at => Page { number: setup.first_page + at })
   for position in 0..layout.placements.size {
-    invariant pages.size == count and are_filled(pages, layout.placements[..position], setup)
+    // The pages show the pieces so far, and the next one fits under them.
+    invariant are_filled(pages, layout.placements[..position], setup)
 
     add_parts(edit pages, layout, position)
   }

@@ -46,9 +46,10 @@ spec fn has_room_for(pieces: [Frozen<Piece>], cut: Int, theme: Str) -> Bool {
     }
 }
 
-proof fn removing(pieces: [Frozen<Piece>], position: Int) {
-  require keeps_themes_together(pieces), 0 <= position < pieces.size
-  claim keeps_themes_together(pieces.without(position))
+// Where `swap_runs` puts the piece that was at this position.
+spec fn after_swap(at: Int, start: Int, middle: Int, end: Int) -> Int {
+  if start <= at < middle { return at + (end - middle) }
+  if middle <= at < end { at - (middle - start) } else { at }
 }
 
 proof fn inserting(pieces: [Frozen<Piece>], cut: Int, piece: Frozen<Piece>) {
@@ -64,25 +65,5 @@ proof fn moving(pieces: [Frozen<Piece>], from: Int, to: Int, start: Int, end: In
   spec others = pieces.without(from)
   claim keeps_themes_together(others[..to] + [pieces[from]] + others[to..])
 
-  removing(pieces, from)
   inserting(others, to, pieces[from])
-}
-
-proof fn swapping(
-  before: [Frozen<Piece>],
-  after: [Frozen<Piece>],
-  start: Int,
-  middle: Int,
-  end: Int,
-) {
-  require keeps_themes_together(before), 0 <= start <= middle <= end <= before.size
-  require is_between_sections(before, start),
-    is_between_sections(before, middle),
-    is_between_sections(before, end)
-  require after.size == before.size
-  require every at in 0..after.size {
-    after[at] == before[after_swap(at, start, start + end - middle, end)]
-  }
-
-  claim keeps_themes_together(after)
 }

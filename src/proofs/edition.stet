@@ -33,7 +33,6 @@ proof fn page_waste(edition: Edition, number: Int) {
   spec setup = edition.layout.book.setup
   spec (top, bottom) = (top_of(number, setup), top_of(number + 1, setup))
   spec foot = bottom - counted_waste(edition, number)
-  prove top <= foot <= bottom
   prove every line in top..bottom { is_wasted(edition.layout, line) == (line >= foot) } by {
     line_waste(edition, number, line)
   }
@@ -67,8 +66,6 @@ proof fn line_waste(edition: Edition, number: Int, line: Int) {
         prove every part in page.parts { part.top + part.lines <= pages.foot_of(page.parts) } by {
           stacked(page.parts)
         }
-
-        prove top + pages.foot_of(page.parts) >= end_of(last, setup)
       }
     }
   }

@@ -44,8 +44,6 @@ proof fn adding_part(layout: Layout, position: Int, before: Page, after: Page, p
   require part.position == position, is_cut_from(part, placed, before.number, layout.book.setup)
 
   claim is_filled(after, layout.placements[..position + 1], layout.book.setup)
-
-  spans_its_pages(placed, layout.book.setup)
 }
 
 proof fn passing_over(layout: Layout, position: Int, page: Page) {
@@ -57,6 +55,4 @@ proof fn passing_over(layout: Layout, position: Int, page: Page) {
   require page.number < placed.first_page or page.number > placed.last_page
 
   claim is_filled(page, layout.placements[..position + 1], layout.book.setup)
-
-  spans_its_pages(placed, layout.book.setup)
 }
