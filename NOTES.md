@@ -13,8 +13,8 @@ The spec is silent on these. Each says what the program does for now.
 1. Nobody turns a page during a hymn that fits on two facing pages.
 2. A tune is left out only when it's printed on the same spread as the whole hymn.
 3. Hymn numbers run 1, 2, 3 without gaps, and the index lists every hymn once, under its number.
-4. Nothing is printed on top of anything else, and the waste that's shown is the space that's really blank.
-5. Moving things never loses, repeats or alters a hymn, and the hymns of a theme stay together.
+4. Nothing is printed on top of anything else or before the first page, and the waste that's shown is the space that's really blank.
+5. Moving things never loses, repeats or alters a hymn, removing one leaves the rest as they were, and the hymns of a theme stay together.
 6. Work that was saved is never lost, and we're told when it couldn't be saved.
 
 ## Other rules
@@ -30,4 +30,4 @@ The spec is silent on these. Each says what the program does for now.
 - The index goes word by word, ignores case, accents and punctuation, and counts "A" and "The". Letters such as ø and æ come after z.
 - A change is saved within a second, and at any exit. Quitting leaves a piece that's being carried where it is. Undo doesn't outlast the run.
 - If the last save fails, the book is printed so that it can be kept, and the exit code is 1.
-- Only one copy of the program can have a folder open. A book.json that can't be read is left alone. Edits that are made by hand to page-plan.txt, or to book.json while it's open, are saved over.
+- Only one copy of the program can have a folder open. A book.json that can't be read, or in which a theme's hymns aren't together, is refused and left alone. Edits that are made by hand to page-plan.txt, or to book.json while it's open, are saved over.
