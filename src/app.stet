@@ -167,6 +167,13 @@ pub fn App.edit_selected(edit self) {
 
 // If there's a mistake, the form stays open, and this returns the field that has it.
 pub fn App.submit_form(edit self) -> Field? {
+  // The book is the one that the form makes, or else it's as it was.
+  claim if (old @screen) is :form(form) and result is none {
+    @book() == form.apply((old self).book()).0
+  } else {
+    @book() == (old self).book()
+  }
+
   :form(form) = @screen else return none
   (book, position) = form.apply(@book()) catch mistake {
     @screen = :form(Form { ..form, mistake })
