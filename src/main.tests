@@ -2,8 +2,8 @@
 import unix
 import extra/tui
 import server/scenarios {
-  HostProcess, becomes_true, power_loss, read_file, run_command, set_disk_fault, start_command,
-  wait, write_file,
+  HostProcess, becomes_true, power_loss, read_file, remove_file, run_command, set_disk_fault,
+  start_command, wait, write_file,
 }
 import ./book { Book, PageSetup }
 import ./samples { book_of, hymn, reading, titles }
@@ -184,6 +184,17 @@ test "a book that can't be saved at the end is printed" {
     program.type_text("{swap_keys}q")
     expect program.wait_for_exit(5s) == 1
     expect program.stdout().contains(`"first_line": "Be thou my vision"`)
+  })
+}
+
+test "a book.json that's deleted during a meeting is there again after it" {
+  with_book(() => {
+    program = start_hymnal()
+    program.type_text(swap_keys)
+    wait(1s)
+    remove_file(book_path)
+    quit(program)
+    expect read_file(book_path) is not none and saved_order() == swapped
   })
 }
 
