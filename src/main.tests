@@ -6,11 +6,14 @@ import server/scenarios {
   start_command, wait, write_file,
 }
 import ./book { Book, PageSetup }
+import ./edition { Edition }
+import ./plan
 import ./samples { book_of, hymn, reading, titles }
 
 with scenarios
 
 const book_path = "ours/book.json"
+const plan_path = "ours/page-plan.txt"
 const original = "Abide with me Be thou my vision"
 const swapped = "Be thou my vision Abide with me"
 const swap_keys = " \x1b[B "
@@ -92,11 +95,11 @@ test "a new folder starts an empty book" {
   })
 }
 
-fn plan_has(text: Str) -> Bool { (read_file("ours/page-plan.txt") else "").contains(text) }
+fn plan_has(text: Str) -> Bool { (read_file(plan_path) else "").contains(text) }
 
 test "the plan is written afresh at the start, and after each change" {
   with_book(() => {
-    write_file("ours/page-plan.txt", "out of date")
+    write_file(plan_path, "out of date")
     program = start_hymnal()
     expect becomes_true(1s, () => plan_has("1  Abide with me"))
     program.type_text(swap_keys)
@@ -195,6 +198,49 @@ test "a book.json that's deleted during a meeting is there again after it" {
     remove_file(book_path)
     quit(program)
     expect read_file(book_path) is not none and saved_order() == swapped
+  })
+}
+
+table SavedFile | path: Str {
+  book          | book_path
+  plan          | plan_path
+}
+
+// What the committee does during a meeting, and what another program may do to its files.
+type Happening = swap | delete(SavedFile) | damage(SavedFile) | put_back(SavedFile)
+type Meeting = List<Happening> where it.size <= 6
+
+test "whatever is done to the files, we leave with the book on the screen, saved or printed" (
+  meeting: Meeting,
+) {
+  with_book(() => {
+    program = start_hymnal()
+    wait(1s)
+    first_copies = SavedFile.all.map(file => read_file(file.path) else panic("it's saved"))
+    var shown = saved_book()
+    for happening in meeting {
+      match happening {
+        :swap => {
+          program.type_text("\x1b[H{swap_keys}")
+          _ = shown.move(0, 1)
+          wait(1s)
+        }
+        :delete(file) => remove_file(file.path)
+        :damage(file) => write_file(file.path, "shopping list")
+        :put_back(file) => write_file(file.path, first_copies[Int(file)])
+      }
+    }
+
+    found = read_file(book_path)
+    program.type_text("q")
+    if found is none or found == shown.to_json() {
+      expect program.wait_for_exit(5s) == 0 and saved_book() == shown
+      expect read_file(plan_path) == plan.text(Edition.of(shown))
+    } else {
+      // That may be someone else's work, so quitting mustn't erase it either.
+      expect program.wait_for_exit(5s) == 1 and read_file(book_path) == found
+      expect program.stdout().replace("\r", "").contains(shown.to_json())
+    }
   })
 }
 
