@@ -30,4 +30,5 @@ The spec is silent on these. Each says what the program does for now.
 - The index goes word by word, ignores case, accents and punctuation, and counts "A" and "The". Letters such as ø and æ come after z.
 - A change is saved within a second, and at any exit. Quitting leaves a piece that's being carried where it is. Undo doesn't outlast the run.
 - If the last save fails, the book is printed so that it can be kept, and the exit code is 1.
-- Only one copy of the program can have a folder open. A book.json that can't be read, or in which a theme's hymns aren't together, is refused and left alone. Edits that are made by hand to page-plan.txt, or to book.json while it's open, are saved over.
+- Only one copy of the program can have a folder open. A book.json that can't be read, or in which a theme's hymns aren't together, is refused and left alone.
+- Whatever else is done to the two files while the book is open is saved over at the next change. At exit, a missing book.json and a missing or altered page-plan.txt are written again. If book.json holds something else by then, and there's no change left to save, it's left alone and the last save counts as failed.

@@ -67,8 +67,12 @@ fn import_list(path: Path, saved: Book) -> Book {
 fn run(options: Options) -> ui.Ending {
   // Nothing is saved over a book that's open in another window, or that couldn't be read.
   claim before store.save_changes(_, _) { store.lock returned _ and store.load returned _ }
+  claim before store.save_at_exit(_, _) { store.lock returned _ and store.load returned _ }
 
-  claim never uses files except [files.read, store.lock, store.save_changes]
+  // It doesn't end cleanly unless the last save worked.
+  claim if succeeds { store.save_at_exit returned _ }
+
+  claim never uses files except [files.read, store.lock, store.save_changes, store.save_at_exit]
 
   folder = options.folder.path()
   _lock = store.lock(folder) catch e {
@@ -87,7 +91,7 @@ fn run(options: Options) -> ui.Ending {
   var app = App.new(book)
   with store.Files = take contents {
     ending = run_on_screen(folder, edit app)
-    store.save_changes(folder, app.edition) catch e {
+    store.save_at_exit(folder, app.edition) catch e {
       Console.print(app.book().to_json())
       fail Failure { message: "can't save, so {store.book_file} is printed above: {e}" }
     }
