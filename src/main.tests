@@ -131,6 +131,15 @@ test "it's saved just as soon while a piece is carried, another screen is open o
   })
 }
 
+test "a change that's made just before Ctrl-Z outlasts a power cut" {
+  with_book(() => {
+    start_hymnal().type_text("{swap_keys}\x1a")
+    wait(1s)
+    power_loss()
+    expect saved_order() == swapped
+  })
+}
+
 test "a change that leaves the order alone is saved too" {
   with_book(() => {
     program = start_hymnal()
