@@ -140,6 +140,18 @@ test "a change that's made just before Ctrl-Z outlasts a power cut" {
   })
 }
 
+// The event loop handles some of these itself.
+test "no control key, on any screen, keeps a change from being saved within a second" {
+  opening = each("", " ", "i", "a", "?")
+  key = Char(u8(each(0..32)))
+  with_book(() => {
+    start_hymnal().type_text("{swap_keys}{opening}{key}")
+    wait(1s)
+    power_loss()
+    expect saved_order() == swapped
+  })
+}
+
 test "a change that leaves the order alone is saved too" {
   with_book(() => {
     program = start_hymnal()
