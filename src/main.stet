@@ -27,9 +27,18 @@ const time_to_stop = 5s
 
 type Failure { message: LogLine }
 
-// The meeting can go on after a failure, which stays on the screen until a save works.
 fn autosave(folder: Path, edit app: App) {
-  if not ui.every("save", save_interval) { return }
+  if ui.every("save", save_interval) { save(folder, edit app) }
+
+  // Ctrl-Z suspends the program, and the timer with it.
+  ui.intercept_keys(event => {
+    if event is :key(:char('z'), :ctrl) { save(folder, edit app) }
+    false
+  })
+}
+
+// The meeting can go on after a failure, which stays on the screen until a save works.
+fn save(folder: Path, edit app: App) {
   app.save_failure = none
   store.save_changes(folder, app.edition) catch e { app.save_failure = "{e}" }
 }
