@@ -25,6 +25,12 @@ test "the blank page at the front of a book is a gap too" {
   expect next_gap_for(book, 1) == 0
 }
 
+test "a hymn fits a gap if its words do, and its tune is on that spread" {
+  slane = Tune { name: "Slane", lines: 6 }
+  book = book_of([hymn("a", 15, tune: slane), hymn("b", 20), hymn("c", 10, tune: slane)])
+  expect next_gap_for(book, 2) == 1
+}
+
 test "the gaps add up to the waste on the pages" (sketches: List<Sketch>, setup: PageSetup) {
   edition = Edition.of(sketched(sketches, setup))
   gaps = List.filled_by(sketches.size, at => edition.layout.gap_before(at))
