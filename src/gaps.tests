@@ -1,7 +1,7 @@
 import ./book { PageSetup }
 import ./edition { Edition }
 import ./pieces { Tune }
-import ./samples { Sketch, book_of, hymn, reading, sketched }
+import ./samples { Sketch, SmallPage, book_of, hymn, reading, sketched }
 
 test "the search for a gap goes round the book" {
   layout = Layout.of(book_of([hymn("a", 18), hymn("b", 20), hymn("c", 15), hymn("d", 15)]))
@@ -54,6 +54,31 @@ test "a piece that fills a gap takes no room from the others" (first: Sketch, re
     } else {
       expect starts == expected
     }
+  }
+}
+
+// Moves the piece, and looks at whether it's printed on lines that would be blank without it.
+fn lands_in_a_gap(book: Book, from: Size, to: Size) -> Bool {
+  var moved = copy book, without = copy book
+  if moved.move(from, to) != to { return false }
+  without.remove(from)
+  rest = Layout.of(without)
+  next = rest.placements.get(to) else return false
+  Layout.of(moved).placements[to].last_page < next.first_page
+}
+
+type FewSketches = List<Sketch> where it.size <= 12
+
+test "a piece goes to the first gap that's found by trying every place" (
+  sketches: FewSketches,
+  page_lines: SmallPage,
+  first_page: book.FirstPage,
+) {
+  order = sketched(sketches, PageSetup { page_lines, first_page })
+  size = order.pieces.size
+  for from in 0..size {
+    places = List.filled_by(size - 1, step => Size((from + 1 + step) % size))
+    expect next_gap_for(order, from) == places.first_where(to => lands_in_a_gap(order, from, to))
   }
 }
 
