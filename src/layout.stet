@@ -241,3 +241,11 @@ pub fn Layout.gap_before(self, position: Size) -> Size {
   free = first_free_spot(@placements[..position], @book.setup)
   if @placements[position].start == free { 0 } else { spread_lines(@book.setup) - free.line }
 }
+
+// The height that a piece would have if it were put at this position, where it may share a tune.
+pub fn Layout.lines_at(self, position: Size, piece: Piece) -> Size {
+  require position <= @placements.size
+
+  (_, lines, _) = choose_place(piece, @placements[..position], @book.setup)
+  lines
+}
