@@ -10,6 +10,11 @@ test "the search for a gap goes round the book" {
   expect next_gap(Layout.of(book_of([])), 0) is none
 }
 
+test "a blank first page is found at the first piece" {
+  book = book_of([hymn("a", 20), hymn("b", 4)], PageSetup { page_lines: 10, first_page: 1 })
+  expect next_gap(Layout.of(book), 1) == 0
+}
+
 test "a piece passes over gaps that are too small for it" {
   book = book_of([hymn("a", 18), hymn("b", 17), hymn("c", 15), reading("r", 3)])
   expect next_gap_for(book, 3) == 2
