@@ -42,6 +42,26 @@ test "the gaps add up to the waste on the pages" (sketches: List<Sketch>, setup:
   expect gaps.sum() == edition.wasted_lines()
 }
 
+test "going from gap to gap stops beside every page that has waste, and nowhere else" (
+  sketches: List<Sketch>,
+  page_lines: SmallPage,
+  first_page: book.FirstPage,
+) {
+  edition = Edition.of(sketched(sketches, PageSetup { page_lines, first_page }))
+  wasteful = edition.pages.filter(page => page.wasted > 0)
+  var stops = Set<Int>(), selected: Size = 0
+  for _ in sketches {
+    selected = next_gap(edition.layout, selected) else break
+    stops.add(selected)
+  }
+
+  placements = edition.layout.placements
+  nearest = wasteful.map(
+    page => placements.find_last_where(placed => placed.last_page <= page.number) else 0
+  )
+  expect stops == Set.of(nearest)
+}
+
 test "a piece that fills a gap takes no room from the others" (first: Sketch, rest: List<Sketch>) {
   book = sketched([first] + rest)
   for from in 0..book.pieces.size {
