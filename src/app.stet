@@ -143,8 +143,7 @@ pub fn App.move_section(edit self, direction: Direction) {
 pub fn App.go_to_gap(edit self) {
   claim is_reordered(@book(), (old self).book())
 
-  position = gaps.next_gap(@edition.layout, @selected)
-    else return @notice.add("There's no gap after any piece.")
+  position = gaps.next_gap(@edition.layout, @selected) else return @notice.add("There's no gap.")
   @go_to(position)
 }
 

@@ -2,12 +2,13 @@
 import ./book { Book }
 import ./layout { Layout }
 
-// Returns the position of the piece that's just before the next gap. Like the search below, it goes
-// on from the front of the book after the end.
+// Returns the position of the piece that's just before the next gap, or of the first piece if the
+// gap is a blank first page. Like the search below, it goes on from the front after the end.
 pub fn next_gap(layout: Layout, after: Size) -> Size? {
   size = layout.placements.size
   for step in 1..=size {
     position = (after + step) % size
+    if position == 0 and layout.gap_before(0) > 0 { return position }
     if position + 1 < size and layout.gap_before(position + 1) > 0 { return position }
   }
 
