@@ -11,6 +11,12 @@ test "the index ignores case, accents and punctuation" {
     == ["“Abide” 3", "earth 5", "Él vive 4", "Thine 6", "’Tis good 2", "Zion 1"]
 }
 
+test "it ignores what can't be seen in a pasted line, and apostrophes of any kind" {
+  expect sorted(["Zion", "\u{feff}Abide", "\u{2bc}Tis good", "Almighty", "Al\u{ad}leluia"])
+    == ["\u{feff}Abide 2", "Al\u{ad}leluia 5", "Almighty 4", "\u{2bc}Tis good 3", "Zion 1"]
+  expect sorted(["O´er the hills", "O God"]) == ["O God 2", "O´er the hills 1"]
+}
+
 test "it goes word by word" {
   expect sorted(["Of the Father", "O worship", "O, come", "O—God", "O'er the hills"])
     == ["O, come 3", "O—God 4", "O worship 2", "O'er the hills 5", "Of the Father 1"]
