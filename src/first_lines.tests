@@ -17,6 +17,24 @@ test "it ignores what can't be seen in a pasted line, and apostrophes of any kin
   expect sorted(["O´er the hills", "O God"]) == ["O God 2", "O´er the hills 1"]
 }
 
+test "no mark, accent or invisible character alters where a hymn is filed, or hides it" {
+  for code in 0..0x1_0000 {
+    mark = Char.of(u32(code)) else continue
+    is_mark = unicode.is_punctuation_or_symbol(mark)
+      or unicode.is_default_ignorable(mark)
+      or mark is 'ʻ' | 'ʼ' | 'ʾ' | 'ʿ' | '\u{300}'..='\u{328}'
+
+    // A dash parts two words, and what's unsafe to print can't be in a first line.
+    if not is_mark or unicode.category(mark) is :dash_punctuation or mark.is_unsafe_to_print() {
+      continue
+    }
+
+    layout = Layout.of(book_of([hymn("ab", 1), hymn("{mark}a{mark}b", 1), hymn("ab", 1)]))
+    found = search(index_of(layout), layout, "ab")
+    expect (mark, found.map(entry => entry.number)) == (mark, [1, 2, 3])
+  }
+}
+
 test "it goes word by word" {
   expect sorted(["Of the Father", "O worship", "O, come", "O—God", "O'er the hills"])
     == ["O, come 3", "O—God 4", "O worship 2", "O'er the hills 5", "Of the Father 1"]
