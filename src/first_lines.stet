@@ -43,19 +43,33 @@ pub fn index_of(layout: Layout) -> List<Entry> {
 // Indexes go word by word, and ignore case, accents and punctuation. So "'Tis" is under T, and
 // "O, come" is before "Of the Father".
 fn sort_key(line: Str) -> Text {
-  var key = ""
-  for char in unicode.fold_full(unicode.nfkd(line)).chars {
-    if char is '-' | '\u{2010}'..='\u{2015}' {
-      key.push(' ')
-    } else if not is_accent(char) and not unicode.is_punctuation_or_symbol(char) {
-      key.push_char(char)
+  // Marks are dropped before letters are split from their accents too, since that turns some of
+  // them, such as ´, into a space.
+  folded = unicode.fold_full(unicode.nfkd(without_marks(line)))
+  unicode.words(without_marks(folded)).join(" ")
+}
+
+fn without_marks(line: Str) -> Text {
+  var kept = ""
+  for char in line.chars {
+    if unicode.category(char) is :dash_punctuation {
+      kept.push(' ')
+    } else if not is_mark(char) {
+      kept.push_char(char)
     }
   }
 
-  unicode.words(key).join(" ")
+  kept
 }
 
-fn is_accent(char: Char) -> Bool { char is '\u{300}'..='\u{36f}' }
+fn is_mark(char: Char) -> Bool {
+  is_accent = char is '\u{300}'..='\u{36f}'
+  is_apostrophe = char is '\u{2b9}'..='\u{2bf}'  // Unicode counts these, such as ʼ, as letters.
+  is_accent
+    or is_apostrophe
+    or unicode.is_punctuation_or_symbol(char)
+    or unicode.is_default_ignorable(char)
+}
 
 // Returns the entries that have this number, or these words in their first line or tune.
 pub fn search(index: [Entry], layout: Layout, query: Str) -> List<Entry> {
