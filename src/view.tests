@@ -181,6 +181,13 @@ test "the index finds a hymn, and Enter goes to it" {
   expect after("iquux\r").app.screen is :index(_)
 }
 
+test "a number goes to the hymn that has it, though a tune's name has those digits too" {
+  old_100th = Tune { name: "Old 100th", lines: 2 }
+  var desk = Desk.new(book_of([hymn("Zion", 5), hymn("All people", 5, tune: old_100th)]))
+  desk.press("i1\r")
+  expect desk.app.current()?.number == 1
+}
+
 test "a piece can be carried to a hymn that's found in the index" {
   expect after("{end} iwake\r ").order() == "Come Psalm Wake Hark Rise"
 }
