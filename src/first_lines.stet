@@ -73,6 +73,11 @@ fn is_mark(char: Char) -> Bool {
 
 // Returns the entries that have this number, or these words in their first line or tune.
 pub fn search(index: [Entry], layout: Layout, query: Str) -> List<Entry> {
+  // Whoever types a hymn's number is offered that hymn first.
+  claim if query.trim().to_int() is some(typed) and index.any(entry => entry.number == typed) {
+    not result.is_empty() and result[0].number == typed
+  }
+
   (words, number) = (sort_key(query), query.trim().to_int())
   if words.is_empty() { return copy index }
   index.filter(entry => {
