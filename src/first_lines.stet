@@ -71,7 +71,7 @@ fn is_mark(char: Char) -> Bool {
     or unicode.is_default_ignorable(char)
 }
 
-// Returns the entries that have this number, or these words in their first line or tune.
+// Returns the entry with this number, and then those with these words in their first line or tune.
 pub fn search(index: [Entry], layout: Layout, query: Str) -> List<Entry> {
   // Whoever types a hymn's number is offered that hymn first.
   claim if query.trim().to_int() is some(typed) and index.any(entry => entry.number == typed) {
@@ -79,11 +79,14 @@ pub fn search(index: [Entry], layout: Layout, query: Str) -> List<Entry> {
   }
 
   (words, number) = (sort_key(query), query.trim().to_int())
-  if words.is_empty() { return copy index }
-  index.filter(entry => {
+  numbered = index.filter(entry => number == entry.number)
+  others = index.filter(entry => {
     tune = layout.placements[entry.position].piece.tune()?.name else ""
-    number == entry.number
-      or sort_key(entry.first_line).contains(words)
-      or sort_key(tune).contains(words)
+    number != entry.number
+      and (words.is_empty()
+        or sort_key(entry.first_line).contains(words)
+        or sort_key(tune).contains(words))
   })
+
+  numbered + others
 }
