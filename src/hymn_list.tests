@@ -24,6 +24,15 @@ test "it reads what Excel writes" {
     == "Lo, he comes"
 }
 
+test "other columns are ignored even if they share a heading" {
+  expect titles(read("First line,Notes,Theme,Lines,Notes\nHark,,Advent,30,\n")) == "Hark"
+}
+
+test "a heading with a no-break space after it still counts" {
+  book = read("First line,Theme,Lines,Kind\u{a0}\nIsaiah 40,Advent,4,reading\n")
+  expect book.pieces[0].value == reading("Isaiah 40", 4)
+}
+
 test "a mistake is reported with its line" {
   header = "first line,theme,lines,kind\n"
   expect read("first line,lines\n") fails Problem {
