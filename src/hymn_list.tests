@@ -33,6 +33,40 @@ test "a heading with a no-break space after it still counts" {
   expect book.pieces[0].value == reading("Isaiah 40", 4)
 }
 
+table Spacing    | typed: Str {
+  space          | " "
+  two_spaces     | "  "
+  no_break_space | "\u{a0}"
+  line_break     | "\n"
+}
+
+type OtherHeading = notes | title | first_page
+
+test "the spaces in its cells, and its other columns, make no difference to a list" (
+  spacing: Spacing,
+  others: List<(u8, OtherHeading)>,
+) {
+  var columns: List<[Str; 3]> = [
+    ["First line", "Hark a voice", "Isaiah 40"],
+    ["Theme", "Advent", "Advent"],
+    ["Lines", "9", "4"],
+    ["Tune", "St Anne", ""],
+    ["TUNE LINES", "3", ""],
+    ["Kind", "", "reading"],
+  ]
+  for (place, heading) in others {
+    columns.insert(Int(place) % (columns.size + 1), [heading.name, "7", "x"])
+  }
+
+  rows = [0, 1, 2].map(row => columns.map(column => "\" {column[row]} \"").join(","))
+  empty_row = columns.map(_ => "\" \"").join(",")
+  book = read("{rows.join("\n")}\n{empty_row}".replace(" ", spacing.typed))
+  expect book.pieces.map(piece => piece.value) == [
+    hymn("Hark a voice", 9, "Advent", Tune { name: "St Anne", lines: 3 }),
+    reading("Isaiah 40", 4),
+  ]
+}
+
 test "a mistake is reported with its line" {
   header = "first line,theme,lines,kind\n"
   expect read("first line,lines\n") fails Problem {
