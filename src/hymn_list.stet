@@ -1,11 +1,13 @@
 // Reads the committee's list of hymns and readings from a spreadsheet that was saved as CSV.
 import csv
 import system
+import unicode
 import ./book { Book }
 import ./fields { Field, Names, Typed }
 import ./pieces { Piece }
 
 const required_columns = [Field.first_line, Field.theme, Field.lines]
+const known_headings: [Str] = ["first_line", "theme", "lines", "tune", "tune_lines", "kind"]
 
 pub data Problem { line: Size, message: Text }
 
@@ -15,16 +17,15 @@ Problem is Shown {
 
 // Sections come in the order that their themes first appear, and keep the list's order inside.
 pub fn read(text: Str) -> Book {
-  var rows = csv.named_reader(text, csv.guess_separator(text))
-  rows.rename_columns(name => name.trim().lower_ascii().replace(" ", "_"))
-  if required_columns.first_where(field => not rows.names.has(field.name)) is some(missing) {
-    fail Problem { line: 1, message: "There's no column called {missing.label}." }
-  }
+  // A named reader would refuse a repeated heading, even on a column that's ignored.
+  var rows = csv.reader(text, csv.guess_separator(text))
+  headings: List<Text> = if rows.next() { rows.row.map(cell => keyword(cell)) } else { [] }
+  check_headings(headings)
 
   var book = Book.new(), names = Names.of(book)
   while rows.next() {
-    if rows.row.all(cell => cell.is_blank()) { continue }
-    piece = parse_row(rows, names) catch fields.Mistake(mistake) {
+    if rows.row.all(cell => unicode.trim(cell).is_empty()) { continue }
+    piece = parse_row(rows, headings, names) catch fields.Mistake(mistake) {
       fail Problem { line: rows.line, message: mistake.message() }
     }
 
@@ -35,13 +36,31 @@ pub fn read(text: Str) -> Book {
   book
 }
 
-fn parse_row(rows: csv.Reader, names: Names) -> Piece {
-  var typed = Map<Field, Text>()
-  for field in Field.all {
-    if rows.get(field.name) is some(cell) { typed[field] = cell }
+// Turns " First  line" into "first_line".
+fn keyword(cell: Str) -> Text { unicode.words(cell).join("_").lower_ascii() }
+
+fn check_headings(headings: [Text]) {
+  if required_columns.first_where(field => not headings.has(field.name)) is some(missing) {
+    fail Problem { line: 1, message: "There's no column called {missing.label}." }
   }
 
-  match (rows.get("kind") else "").trim().lower_ascii() {
+  if known_headings.any(known => headings.count(heading => heading == known) > 1) {
+    fail csv.ParseError { line: 1, kind: :duplicate_column }
+  }
+}
+
+fn parse_row(rows: csv.Reader, headings: [Text], names: Names) -> Piece {
+  if rows.row.size != headings.size {
+    fail csv.ParseError { line: rows.line, kind: :wrong_cell_count }
+  }
+
+  var typed = Map<Field, Text>(), kind = ""
+  for at, heading in headings {
+    if heading == "kind" { kind = keyword(rows.row[at]) }
+    if Field.from_name(heading) is some(field) { typed[field] = rows.row[at] }
+  }
+
+  match kind {
     "" | "hymn" => fields.parse_hymn(typed, names)
     "reading" => {
       typed[:title] = typed.get(:first_line) else panic("that column is required")

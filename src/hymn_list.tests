@@ -28,6 +28,14 @@ test "other columns are ignored even if they share a heading" {
   expect titles(read("First line,Notes,Theme,Lines,Notes\nHark,,Advent,30,\n")) == "Hark"
 }
 
+test "a column that's read can't be there twice" {
+  repeated = each("first line", "theme", "lines", "tune", "tune lines", "kind")
+  expect read("First line,Theme,Lines,Tune,Tune lines,Kind,{repeated}\n") fails csv.ParseError {
+    line: 1,
+    kind: :duplicate_column,
+  }
+}
+
 test "a heading with a no-break space after it still counts" {
   book = read("First line,Theme,Lines,Kind\u{a0}\nIsaiah 40,Advent,4,reading\n")
   expect book.pieces[0].value == reading("Isaiah 40", 4)
