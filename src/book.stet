@@ -145,6 +145,13 @@ pub fn Book.move(edit self, from: Size, wanted: Size) -> Size {
       and not is_clear(old @pieces, min(from, wanted), max(from, wanted) + 1, hymn.theme)
   }
 
+  // It goes right up to that hymn.
+  claim min(from, wanted) <= result <= max(from, wanted)
+  claim if wanted < @pieces.size and result != wanted {
+    next = @pieces[if wanted < result { result - 1 } else { result + 1 }]
+    next is :hymn(_) and not share_a_theme(next, @pieces[result])
+  }
+
   (first, last) = @move_range(from)
   to = wanted.clamp(first, last)
   proof moving(@pieces, from, to, first, last + 1)
