@@ -61,6 +61,8 @@ fn run_on_screen(folder: Path, edit app: App) -> ui.Ending {
 
 // Running the same command again mustn't throw away the order that the committee has worked out.
 fn import_list(path: Path, saved: Book) -> Book {
+  claim if succeeds { saved.pieces.is_empty() and result.setup == saved.setup }
+
   if not saved.pieces.is_empty() {
     fail Failure { message: "that folder has a book already. To open it, leave out --import" }
   }
