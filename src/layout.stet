@@ -44,6 +44,8 @@ pub type Layout { pub readonly book: Book, pub readonly placements: List<Placeme
     }
   }
   claim every placed in @placements { has_true_pages(placed, @book.setup) }
+  // A taller piece has no more turns than it would from the top of a spread.
+  claim every placed in @placements { has_fewest_turns(placed, @book.setup) }
   // Nothing is left out, except a tune that's printed on the same spread.
   claim every at, placed in @placements { has_its_tune(placed, @placements[..at], @book.setup) }
   // Each piece begins after the one before it ends.
@@ -67,6 +69,11 @@ spec fn hymn_count(pieces: [Frozen<Piece>]) -> Int { pieces.count(piece => piece
 
 spec fn is_whole(placed: Placement, setup: PageSetup) -> Bool {
   placed.start.line + placed.lines <= 2 * setup.page_lines
+}
+
+spec fn has_fewest_turns(placed: Placement, setup: PageSetup) -> Bool {
+  spread = 2 * setup.page_lines
+  (placed.start.line + placed.lines - 1) / spread <= (placed.lines - 1) / spread
 }
 
 spec fn has_its_tune(placed: Placement, earlier: [Placement], setup: PageSetup) -> Bool {
@@ -206,7 +213,13 @@ fn page_of(spread: Size, line: Size, setup: PageSetup) -> Size {
 }
 
 // How many times a page is turned during this piece.
-pub fn Placement.turns(self) -> Int { @last_page / 2 - @first_page / 2 }
+pub fn Placement.turns(self) -> Int {
+  // The warnings rely on this: there's a turn exactly if it goes on past a right-hand page.
+  claim (result > 0)
+    == (@last_page > if @first_page % 2 == 1 { @first_page } else { @first_page + 1 })
+
+  @last_page / 2 - @first_page / 2
+}
 
 // Returns "12" or "12–13".
 pub fn Placement.page_range(self) -> Text {
