@@ -222,6 +222,33 @@ test "a book.json that's deleted during a meeting is there again after it" {
   })
 }
 
+fn copy_path(number: Int) -> Text { "ours/book-other-{number}.json" }
+
+fn their_book() -> Text { book_of([hymn("Abide with us", 12)]).to_json() }
+
+test "a book.json that was changed from outside is kept and named, and then ours is saved" {
+  with_book(() => {
+    program = start_hymnal()
+    write_file(book_path, their_book())
+    program.type_text(swap_keys)
+    wait(1s)
+    expect read_file(copy_path(1)) == their_book() and saved_order() == swapped
+    expect screen(program).contains("book-other-1.json")
+
+    program.type_text("\x1b[H{swap_keys}")
+    wait(1s)
+    expect read_file(copy_path(2)) is none and saved_order() == original
+    expect screen(program).contains("book-other-1.json")
+
+    write_file(book_path, "not a book")
+    program.type_text("\x1b[H{swap_keys}")
+    wait(1s)
+    expect read_file(copy_path(2)) == "not a book" and read_file(copy_path(1)) == their_book()
+    expect screen(program).contains("book-other-2.json") and saved_order() == swapped
+    quit(program)
+  })
+}
+
 table SavedFile | path: Str {
   book          | book_path
   plan          | plan_path
