@@ -2,8 +2,8 @@
 import unix
 import extra/tui
 import server/scenarios {
-  HostProcess, becomes_true, power_loss, read_file, remove_file, run_command, set_disk_fault,
-  start_command, wait, write_file,
+  HostProcess, becomes_true, power_loss, read_file, read_file_bytes, remove_file, run_command,
+  set_disk_fault, start_command, wait, write_file,
 }
 import ./book { Book, PageSetup }
 import ./edition { Edition }
@@ -288,6 +288,65 @@ test "whatever is done to the files, we leave with the book on the screen, saved
       // That may be someone else's work, so quitting mustn't erase it either.
       expect program.wait_for_exit(5s) == 1 and read_file(book_path) == found
       expect program.stdout().replace("\r", "").contains(shown.to_json())
+    }
+  })
+}
+
+// What someone else may leave in book.json. `respaced` is the book that's saved, in other bytes.
+type Replacement = nothing | respaced | first_version | another_book | empty | bytes(List<u8>)
+
+fn replace_book(replacement: Replacement, first: Book, saved: Book) {
+  match replacement {
+    :nothing => remove_file(book_path)
+    :respaced => write_file(book_path, saved.to_json().replace("\n", "\r\n"))
+    :first_version => write_file(book_path, first.to_json())
+    :another_book => write_file(book_path, their_book())
+    :empty => write_file(book_path, "")
+    :bytes(bytes) => write_file(book_path, bytes)
+  }
+}
+
+// Before one of our moves, someone may replace book.json, and may clear away one of the copies.
+data Round { replacement: Replacement?, cleared: CopyNumber? }
+type CopyNumber = Int where 1 <= it <= 3
+type Rounds = List<Round> where it.size <= 4
+
+test "whatever else is in book.json when we save is kept, once, under the lowest free number" (
+  rounds: Rounds,
+  quits_at_once: Bool,
+) {
+  with_book(() => {
+    // The copies that should be there, by number. One is left from an earlier meeting.
+    var copies = Map<Int, List<u8>>(), latest: Int? = none
+    copies[2] = copy "earlier".bytes
+    write_file(copy_path(2), "earlier")
+    program = start_hymnal()
+    first = saved_book()
+    var shown = copy first
+    for at, round in rounds {
+      if round.cleared is some(number) and copies.swap_remove(number) is not none {
+        remove_file(copy_path(number))
+      }
+
+      if round.replacement is some(replacement) { replace_book(replacement, first, shown) }
+      if read_file_bytes(book_path) is some(found)
+          and found.utf8_lossy().replace("\r", "") != shown.to_json() {
+        var number = 1
+        while copies.has(number) { number += 1 }
+        (copies[number], latest) = (found, number)
+      } else if quits_at_once and at == rounds.size - 1 {
+        latest = none  // The screen will be gone, and there's no news for a message.
+      }
+
+      _ = shown.move(0, 1)
+      program.type_text("\x1b[H{swap_keys}")
+      if quits_at_once and at == rounds.size - 1 { quit(program) } else { wait(1s) }
+
+      expect saved_book() == shown
+      for number in 1..=6 {
+        expect read_file_bytes(copy_path(number)) == copies.get(number)
+        expect screen(program).contains("book-other-{number}.json") == (latest == number)
+      }
     }
   })
 }
