@@ -11,7 +11,6 @@ The spec is silent on these. Each says what the program does for now.
 - **Are two settings of a tune the same tune?** Yes, if their names are the same, even if their heights differ. So a 16-line setting is left out beside a 1-line one. A blank Tune lines takes the height of the tune's first use. The alternative is to share only when the heights match.
 - **Are "Lord's Supper" and "Lord’s Supper" one theme?** No. Names that differ in more than case and spacing are different themes or tunes, however alike they look. The alternative is to compare them as the index does.
 - **Does a reading belong to a section?** Only by where it is. An import ignores its Theme and puts it after the last section so far. A hymn whose theme is edited may land just before a reading, which then moves with that section. The alternative is to give readings a theme.
-- **Whose book wins if book.json is replaced while it's open?** Ours at the next change, without a warning. The alternative is to stop saving and ask.
 - **Must every key wait for its save?** No, saves come twice a second. So if the terminal freezes and the program is told to stop, a change from that last half second can be lost. The alternative makes carrying a piece as slow as the disk.
 
 ## Rules that must always hold
@@ -21,6 +20,7 @@ The spec is silent on these. Each says what the program does for now.
 4. Nothing is printed on top of anything else or before the first page, and the waste that's shown is the space that's really blank.
 5. Moving things never loses, repeats or alters a hymn, removing one leaves the rest as they were, and the hymns of a theme stay together.
 6. Work that was saved is never lost, and we're told when it couldn't be saved.
+7. Saving our book never erases a different one that it finds in book.json.
 
 ## Other rules
 - A new book has 40 lines on a page and starts on page 1. Odd pages are on the right, so page 1 faces nothing, and stays blank if the first piece needs two pages.
@@ -37,4 +37,6 @@ The spec is silent on these. Each says what the program does for now.
 - A change is saved within a second, before Ctrl-Z suspends the program, and at exit. Quitting leaves a piece that's being carried where it is. Undo doesn't outlast the run.
 - If the last save fails, the book is printed so that it can be kept, and the exit code is 1.
 - Only one copy of the program can have a folder open. A book.json that can't be read, or in which a theme's hymns aren't together, is refused and left alone.
-- Whatever else is done to the two files while the book is open is saved over at the next change. At exit, a missing book.json and a missing or altered page-plan.txt are written again. If book.json holds something else by then, and there's no change left to save, it's left alone and the last save counts as failed.
+- Before a save replaces a book.json that holds anything but the book that was last read or saved, its bytes are kept as book-other-N.json, with the lowest free N from 1. If it can't be read or kept, it's left alone and the save has failed. The latest copy is named on the screen for the rest of the run, and in a message at exit.
+- No copy is made of a missing book.json, of the same book with other spacing, or of what a failed save of ours left there. Trying a failed save again doesn't make a second copy.
+- An altered page-plan.txt is saved over at the next change. At exit, a missing book.json and a missing or altered page-plan.txt are written again. If book.json holds something else by then, and there's no change left to save, it's left alone and the last save counts as failed.

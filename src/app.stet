@@ -28,6 +28,8 @@ pub type App {
   // A message for the status line, until the next key.
   pub notice: Text = "",
   pub save_failure: Text? = none,
+  // The name of the latest copy of a book.json that someone else had replaced.
+  pub kept_copy: Text? = none,
 }
 
 pub fn App.new(take book: Book) -> App { App { edition: Frozen.of(Edition.of(book)) } }

@@ -41,6 +41,7 @@ fn autosave(folder: Path, edit app: App) {
 fn save(folder: Path, edit app: App) {
   app.save_failure = none
   store.save_changes(folder, app.edition) catch e { app.save_failure = "{e}" }
+  app.kept_copy = store.Files.kept()
 }
 
 // Takes over the terminal, runs the view until it ends, and then puts the terminal back.
@@ -75,6 +76,13 @@ fn import_list(path: Path, saved: Book) -> Book {
   book
 }
 
+// The last save may have made the copy, or the one before it may have come too late to be read.
+fn report_copy() {
+  if store.Files.kept() is some(name) {
+    Log.line("hymnal: {name} has what someone else had put in {store.book_file}")
+  }
+}
+
 fn run(options: Options) -> ui.Ending {
   // Nothing is saved over a book that's open in another window, or that couldn't be read.
   claim before store.save_changes(_, _) { store.lock returned _ and store.load returned _ }
@@ -104,9 +112,11 @@ fn run(options: Options) -> ui.Ending {
     ending = run_on_screen(folder, edit app)
     store.save_at_exit(folder, app.edition) catch e {
       Console.print(app.book().to_json())
+      report_copy()
       fail Failure { message: "can't save, so {store.book_file} is printed above: {e}" }
     }
 
+    report_copy()
     ending
   }
 }

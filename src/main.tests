@@ -2,8 +2,8 @@
 import unix
 import extra/tui
 import server/scenarios {
-  HostProcess, becomes_true, power_loss, read_file, read_file_bytes, remove_file, run_command,
-  set_disk_fault, start_command, wait, write_file,
+  HostProcess, becomes_true, main_host, power_loss, read_file, read_file_bytes, remove_file,
+  run_command, set_disk_fault, start_command, wait, write_file,
 }
 import ./book { Book, PageSetup }
 import ./edition { Edition }
@@ -249,6 +249,100 @@ test "a book.json that was changed from outside is kept and named, and then ours
   })
 }
 
+test "the copy is named on every screen" {
+  with_book(() => {
+    program = start_hymnal()
+    write_file(book_path, their_book())
+    program.type_text("{swap_keys}{each(" ", "i", "a", "?")}")
+    wait(1s)
+    expect screen(program).contains("book-other-1.json has what someone else had put in book.json.")
+  })
+}
+
+test "a book.json that appears in a new folder before the first save is kept" {
+  with_book(() => {
+    program = start_hymnal("new")
+    write_file("new/book.json", their_book())
+    quit(program)
+    expect read_file("new/book-other-1.json") == their_book()
+  })
+}
+
+test "a book.json that can't be kept is left alone, and that's a failed save" {
+  with_book(() => {
+    program = start_hymnal()
+    write_file(book_path, their_book())
+    main_host().edit_disk(disk => disk.denied = [each(copy_path(1), book_path)])
+    program.type_text(swap_keys)
+    wait(1s)
+    expect screen(program).contains("Not saved") and read_file(book_path) == their_book()
+
+    program.type_text("q")
+    expect program.wait_for_exit(5s) == 1 and program.stdout().contains("Be thou my vision")
+    expect read_file(book_path) == their_book() and not screen(program).contains("someone else had")
+  })
+}
+
+test "if there's room for the copy but not for our book, trying again makes no more copies" {
+  with_book(() => {
+    program = start_hymnal()
+    wait(1s)
+    write_file(book_path, "x")
+    main_host().edit_disk(disk => disk.free_bytes = 100)
+    program.type_text(swap_keys)
+    wait(3s)
+    expect screen(program).contains("Not saved") and screen(program).contains("book-other-1.json")
+
+    main_host().edit_disk(disk => disk.free_bytes = 1_000_000)
+    quit(program)
+    expect saved_order() == swapped
+    expect read_file(copy_path(1)) == "x" and read_file(copy_path(2)) is none
+  })
+}
+
+test "a copy that's made at exit is named, though our book then can't be saved" {
+  with_book(() => {
+    program = start_hymnal()
+    write_file(book_path, "x")
+    main_host().edit_disk(disk => disk.free_bytes = 100)
+    program.type_text("{swap_keys}q")
+    expect program.wait_for_exit(5s) == 1 and screen(program).contains("book-other-1.json")
+  })
+}
+
+test "whatever fails, someone else's book is in book.json or in just one copy" {
+  with_book(() => {
+    program = start_hymnal()
+    wait(600ms)
+    write_file(book_path, their_book())
+    simulate(() => {
+      program.type_text(swap_keys)
+      wait(500ms)
+    })
+
+    program.type_text("q")
+    exit_code = program.wait_for_exit(1m)
+    power_loss()
+    expect read_file(book_path) == their_book() or read_file(copy_path(1)) == their_book()
+    expect read_file(copy_path(2)) is none
+    if exit_code == 0 {
+      expect saved_order() == swapped and program.terminal_output().contains("book-other-1.json")
+    }
+  })
+}
+
+test "a copy is named after the screen has gone, if q comes during the save that makes it" {
+  with_book(() => {
+    program = start_hymnal()
+    write_file(book_path, their_book())
+    set_disk_fault(:slow(1s))
+    program.type_text(swap_keys)
+    wait(600ms)
+    program.type_text("q")
+    expect program.wait_for_exit(1m) == 0 and screen(program).contains("book-other-1.json")
+  })
+}
+
 table SavedFile | path: Str {
   book          | book_path
   plan          | plan_path
@@ -334,8 +428,6 @@ test "whatever else is in book.json when we save is kept, once, under the lowest
         var number = 1
         while copies.has(number) { number += 1 }
         (copies[number], latest) = (found, number)
-      } else if quits_at_once and at == rounds.size - 1 {
-        latest = none  // The screen will be gone, and there's no news for a message.
       }
 
       _ = shown.move(0, 1)
@@ -393,6 +485,9 @@ test "whatever fails, a change that was undone isn't in the files after a clean 
     if program.wait_for_exit(1m) == 0 {
       expect saved_order() == original and plan_has("1  Abide with me")
     }
+
+    // Nor is what that save left taken for someone else's work.
+    expect read_file(copy_path(1)) is none
   })
 }
 

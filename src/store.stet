@@ -15,13 +15,31 @@ Replaced is Shown {
   fn text(self) -> LogLine { "something else has put a different book in the folder" }
 }
 
-// The books that the two files are known to hold. The plan isn't trusted at the start, since the
-// last run may have been cut short, or the book edited by hand.
-pub type Contents { books: Map<File, Frozen<Book>> = Map() }
+pub type Contents {
+  // The books that the two files are known to hold. The plan isn't trusted at the start, since the
+  // last run may have been cut short, or the book edited by hand.
+  books: Map<File, Frozen<Book>> = Map(),
+  // The book that was last read or saved, and those of any saves that have failed since then.
+  ours: List<Frozen<Book>> = [],
+  // The name of the last copy that was begun, until our book has been saved.
+  begun_copy: Text? = none,
+  // The name of the last one that was finished.
+  kept_copy: Text? = none,
+}
 
 // After a panic, the event loop puts its state back as it was, but the files stay as they are. So
 // what's known of them is kept in a port, and not in that state.
-pub shared port Files = Contents { holds, forget, record }
+pub shared port Files = Contents {
+  holds,
+  forget,
+  begin,
+  record,
+  has_had,
+  begun,
+  begin_copy,
+  record_copy,
+  kept,
+}
 
 fn Contents.holds(self, file: File, book: Book) -> Bool {
   @books.get(file) is some(known) and known.value == book
@@ -29,7 +47,26 @@ fn Contents.holds(self, file: File, book: Book) -> Bool {
 
 fn Contents.forget(edit self, file: File) { _ = @books.swap_remove(file) }
 
-fn Contents.record(edit self, file: File, take book: Frozen<Book>) { @books[file] = book }
+// A save that fails or panics may still have replaced the file.
+fn Contents.begin(edit self, file: File, take book: Frozen<Book>) {
+  @forget(file)
+  if file is :book { @ours.push_unique(book) }
+}
+
+fn Contents.record(edit self, file: File, take book: Frozen<Book>) {
+  if file is :book { (@ours, @begun_copy) = ([book], none) }
+  @books[file] = book
+}
+
+fn Contents.has_had(self, book: Book) -> Bool { @ours.any(known => known.value == book) }
+
+fn Contents.begun(self) -> Text? { @begun_copy }
+
+fn Contents.begin_copy(edit self, take name: Text) { @begun_copy = name }
+
+fn Contents.record_copy(edit self, take name: Text) { @kept_copy = name }
+
+fn Contents.kept(self) -> Text? { @kept_copy }
 
 // Makes the folder if it's new, and keeps out other copies of the program, which would save over
 // this one's work.
@@ -40,10 +77,14 @@ pub fn lock(folder: Path) -> io.Lock {
 
 // Only a missing file counts as an empty book, since the next save would erase a damaged one.
 pub fn load(folder: Path) -> (Book, Contents) {
-  saved = read_if_there("{folder}/{book_file}") else return (Book.new(), Contents {})
+  saved = read_book(folder) else return (Book.new(), Contents {})
   book = Book.from_json(saved)
-  (book, Contents { books: Map.of_pairs([(File.book, Frozen.of(book))]) })
+  var contents = Contents {}
+  contents.record(:book, Frozen.of(book))
+  (book, contents)
 }
+
+fn read_book(folder: Path) -> List<u8>? { read_if_there("{folder}/{book_file}") }
 
 fn read_if_there(path: Path) -> List<u8>? {
   io.read(path) catch io.Error { reason: :missing, .. } { return none }
@@ -55,8 +96,9 @@ pub fn save_changes(folder: Path, edition: Edition) {
   save_plan(folder, edition)
 }
 
-// Something else may have changed the files since they were saved, so this looks at them. A book
-// that has taken the place of ours may be someone's work, so that's a failure, and it's left there.
+// Something else may have changed the files since they were saved, so this looks at them. If
+// another book has taken the place of ours, and we've no change to save, it's left there, and
+// that's a failure.
 pub fn save_at_exit(folder: Path, edition: Edition) {
   book = edition.layout.book
   if not io.exists("{folder}/{book_file}") { Files.forget(:book) }
@@ -71,18 +113,58 @@ pub fn save_at_exit(folder: Path, edition: Edition) {
 }
 
 fn save_book(folder: Path, book: Book) {
-  refresh(:book, "{folder}/{book_file}", book, () => book.to_json())
+  // Whatever was found in the file is our own, or has been kept byte for byte.
+  claim before write(_, _, _, _) {
+    last read_book returned found
+      and if found is some(bytes) { is_ours(bytes) returned true or keep(_, bytes) returned _ }
+  }
+
+  claim never uses files except [files.read, keep, write]
+
+  if Files.holds(:book, book) { return }
+
+  // This comes first, to leave less time between looking at the file and replacing it.
+  text = book.to_json()
+  if read_book(folder) is some(found) and not is_ours(found) { keep(folder, found) }
+  write(:book, "{folder}/{book_file}", book, text)
+}
+
+fn is_ours(found: [u8]) -> Bool {
+  Files.has_had(Book.from_json(found) catch _ { return false })
+}
+
+fn keep(folder: Path, found: [u8]) {
+  // A save that fails is tried again twice a second, and mustn't leave a new copy each time.
+  if Files.begun() is some(name) and read_if_there("{folder}/{name}") == found {
+    io.sync_parent("{folder}/{name}")
+    return Files.record_copy(name)
+  }
+
+  name = free_copy_name(folder)
+  Files.begin_copy(name)
+  io.save_new("{folder}/{name}", found)
+  Files.record_copy(name)
+}
+
+fn free_copy_name(folder: Path) -> Text {
+  var number = 1
+  loop {
+    name = "book-other-{number}.json"
+    if not io.exists("{folder}/{name}") { return name }
+    number += 1
+  }
 }
 
 fn save_plan(folder: Path, edition: Edition) {
-  refresh(:plan, "{folder}/{plan_file}", edition.layout.book, () => plan.text(edition))
+  book = edition.layout.book
+  if not Files.holds(:plan, book) {
+    write(:plan, "{folder}/{plan_file}", book, plan.text(edition))
+  }
 }
 
-fn refresh(file: File, path: Path, book: Book, contents: fn() -> Text) {
-  if Files.holds(file, book) { return }
-
-  // A save that fails or panics may still have replaced the file.
-  Files.forget(file)
-  io.save(path, contents())
-  Files.record(file, Frozen.of(book))
+fn write(file: File, path: Path, book: Book, text: Str) {
+  frozen = Frozen.of(book)
+  Files.begin(file, frozen)
+  io.save(path, text)
+  Files.record(file, frozen)
 }

@@ -27,6 +27,13 @@ pub fn show(edit app: App) {
   })
 
   ui.label(app.edition.summary(), style: Style { bold: true })
+  if app.kept_copy is some(name) {
+    ui.label("{name} has what someone else had put in book.json.", style: Style {
+      color: :yellow,
+      bold: true,
+    })
+  }
+
   if app.save_failure is some(reason) {
     ui.label("Not saved: {reason}", style: Style { color: :red, bold: true, reverse: true })
   }
