@@ -55,6 +55,35 @@ test "the whole document" {
     """
 }
 
+fn to_slane(first_line: Str, lines: pieces.Lines, tune_lines: pieces.Lines) -> Piece {
+  hymn(first_line, lines, tune: Tune { name: "Slane", lines: tune_lines })
+}
+
+fn plan_rows(book: Book) -> List<Text> {
+  rows_of(between(text(Edition.of(book)), "PAGE PLAN", "INDEX"))
+}
+
+test "a hymn isn't sent to another setting of its tune" {
+  order = [to_slane("Amen chorus", 6, 2), to_slane("Be thou my vision", 30, 16)]
+  book = book_of(order, PageSetup {})
+  expect plan_rows(book)
+    == ["Page 1 (right): Praise", "lines 1–6 1 Amen chorus", "lines 7–36 2 Be thou my vision"]
+  expect Edition.of(book).summary().ends_with("0 tunes shared")
+}
+
+test "each setting on a spread is printed by the first hymn that has it" {
+  order = [to_slane("A", 20, 8), to_slane("B", 26, 12), to_slane("C", 18, 8), to_slane("D", 22, 12)]
+  expect plan_rows(book_of(order, PageSetup { first_page: 2 })) == [
+    "Page 2 (left): Praise",
+    "lines 1–20 1 A",
+    "lines 21–40 2 B",
+    "Page 3 (right): Praise",
+    "lines 1–6 2 B (continued)",
+    "lines 7–16 3 C (words only, to the tune at 1)",
+    "lines 17–26 4 D (words only, to the tune at 2)",
+  ]
+}
+
 // This reads the document as a person would, and uses nothing but its text.
 test "the index leads to each hymn in the list of numbers and in the page plan" (
   sketches: List<Sketch>,
