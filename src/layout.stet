@@ -81,13 +81,14 @@ spec fn has_its_tune(placed: Placement, earlier: [Placement], setup: PageSetup) 
   source < earlier.size and sings_from(placed, earlier[source], setup)
 }
 
-// Both hymns are wholly on one spread, and the lender is printed in full, with the same tune.
+// Both hymns are wholly on one spread, and the lender is printed in full, with the same setting of
+// the tune.
 spec fn sings_from(borrower: Placement, lender: Placement, setup: PageSetup) -> Bool {
   borrower.piece is :hymn(sung)
     and sung.tune is some(left_out)
     and lender.piece is :hymn(printed)
     and printed.tune is some(shown)
-    and shown.name == left_out.name
+    and shown == left_out
     and borrower.lines == sung.lines - left_out.lines
     and lender.lines == printed.lines
     and borrower.start.spread == lender.start.spread

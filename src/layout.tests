@@ -76,13 +76,13 @@ fn typeset(book: Book) -> List<(Int, Int, Int)> {
     page_of_line.grow_by(book.setup.page_lines, book.setup.first_page + page)
   }
 
-  // Each tune that's printed, with the right-hand page of its spread.
-  var printed = Set<(Text, Int)>(), places = List<(Int, Int, Int)>(), next = 0
+  // Each setting that's printed, by its name and height, with the right-hand page of its spread.
+  var printed = Set<(Text, Int, Int)>(), places = List<(Int, Int, Int)>(), next = 0
   for piece in book.pieces {
     var lines: Int = piece.lines()
     if piece is :hymn(sung)
         and sung.tune is some(tune)
-        and printed.has((tune.name, page_of_line[next] | 1))
+        and printed.has((tune.name, tune.lines, page_of_line[next] | 1))
         and turns_in(page_of_line[next..next + lines - tune.lines]) == 0 {
       lines -= tune.lines
     }
@@ -90,7 +90,7 @@ fn typeset(book: Book) -> List<(Int, Int, Int)> {
     needed = (lines - 1) / (2 * book.setup.page_lines)
     while turns_in(page_of_line[next..next + lines]) > needed { next += 1 }
     if needed == 0 and piece.tune() is some(tune) {
-      printed.add((tune.name, page_of_line[next] | 1))
+      printed.add((tune.name, tune.lines, page_of_line[next] | 1))
     }
 
     places.push((page_of_line[next], page_of_line[next + lines - 1], lines))

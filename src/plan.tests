@@ -203,8 +203,7 @@ fn check_shared_tune(book: Book, plan: PagePlan, at: Size) {
   ) else panic("no hymn has the number in {printed.note}")
   lender = plan.pieces[source]
   expect printed.lines == book.pieces[at].lines() - tune.lines
-  expect book.pieces[source].tune()?.name == tune.name
-    and lender.lines == book.pieces[source].lines()
+  expect book.pieces[source].tune() == tune and lender.lines == book.pieces[source].lines()
   expect (lender.pages + printed.pages).all(page => page / 2 == printed.pages[0] / 2)
 }
 

@@ -27,6 +27,7 @@ pub type SmallPage = Int where 10 <= it <= 16
 
 pub type Sketch =
   | hymn(theme: Theme, words: ShortLines, tune: (TuneName, ShortLines)?)
+  | usual_hymn(theme: Theme, words: ShortLines, tune: TuneName)  // in the tune's 3-line setting
   | long_hymn(theme: Theme, words: ShortLines, tune: TuneName)
   | reading(ShortLines)
 
@@ -35,6 +36,8 @@ pub fn Sketch.piece(self, title: Str) -> Piece {
     :hymn(theme, words, none) => hymn(title, words, theme.name)
     :hymn(theme, words, some((tune, lines))) =>
       hymn(title, words + lines, theme.name, Tune { name: tune.name, lines })
+    :usual_hymn(theme, words, tune) =>
+      hymn(title, words + 3, theme.name, Tune { name: tune.name, lines: 3 })
     :long_hymn(theme, words, tune) =>
       hymn(title, words * 4 + 3, theme.name, Tune { name: tune.name, lines: 3 })
     :reading(lines) => reading(title, lines)

@@ -18,7 +18,7 @@ UP, DOWN, RIGHT, END = "\x1b[A", "\x1b[B", "\x1b[C", "\x1b[F"
 
 
 def write_list():
-    """Returns each hymn's height and tune, by its first line."""
+    """Returns each hymn's height and setting, by its first line."""
     rng = random.Random(1)
     hymns = {}
     with open("list.csv", "w", newline="") as file:
@@ -27,9 +27,9 @@ def write_list():
         for n in range(HYMNS):
             first_line = f"Sing, {rng.choice('abcdef')}{n:04}"
             lines = 999 if n % 500 == 0 else rng.randint(9, 85)
-            tune = f"Tune{rng.randrange(6)}"
+            tune = (f"Tune{rng.randrange(6)}", rng.choice([5, 8]))
             hymns[first_line] = (lines, tune)
-            rows.writerow([first_line, f"Theme {rng.randrange(40)}", lines, tune, 8, ""])
+            rows.writerow([first_line, f"Theme {rng.randrange(40)}", lines, *tune, ""])
             if n % 10 == 9:
                 rows.writerow([f"Psalm {n}", "", rng.randint(1, 9), "", "", "reading"])
     return hymns
@@ -83,7 +83,7 @@ def check(document, hymns):
             lender = found[int(match[1])]
             assert hymns[lender["first_line"]] == (lender["lines"], tune), hymn
             assert len(spreads | {page // 2 for page in lender["pages"]}) == 1, hymn
-            lines -= 8
+            lines -= tune[1]
             shared += 1
         assert hymn["lines"] == lines, hymn
     assert shared > 0
