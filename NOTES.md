@@ -8,14 +8,13 @@ The spec is silent on these. Each says what the program does for now.
 - **May a hymn run from a left-hand page onto the right?** Yes, at any line, since nobody has to turn a page.
 - **Does a section need a heading or a new page?** No. Sections run on, and their themes are running heads that take no lines.
 - **What about a hymn that's taller than two pages?** It's laid out with as few turns as it can have, and flagged. A hymn that crosses a turn neither borrows a tune nor lends one.
-- **Are two settings of a tune the same tune?** Yes, if their names are the same, even if their heights differ. So a 16-line setting is left out beside a 1-line one. A blank Tune lines takes the height of the tune's first use. The alternative is to share only when the heights match.
 - **Are "Lord's Supper" and "Lord’s Supper" one theme?** No. Names that differ in more than case and spacing are different themes or tunes, however alike they look. The alternative is to compare them as the index does.
 - **Does a reading belong to a section?** Only by where it is. An import ignores its Theme and puts it after the last section so far. A hymn whose theme is edited may land just before a reading, which then moves with that section. The alternative is to give readings a theme.
 - **Must every key wait for its save?** No, saves come twice a second. So if the terminal freezes and the program is told to stop, a change from that last half second can be lost. The alternative makes carrying a piece as slow as the disk.
 
 ## Rules that must always hold
 1. Nobody turns a page during a hymn that fits on two facing pages.
-2. A tune is left out only when it's printed on the same spread as the whole hymn.
+2. A tune is left out only when that same setting of it is printed on the same spread as the whole hymn.
 3. Hymn numbers run 1, 2, 3 without gaps, and the index lists every hymn once, under its number.
 4. Nothing is printed on top of anything else or before the first page, and the waste that's shown is the space that's really blank.
 5. Moving things never loses, repeats or alters a hymn, removing one leaves the rest as they were, and the hymns of a theme stay together.
@@ -27,13 +26,15 @@ The spec is silent on these. Each says what the program does for now.
 - A height is 1 to 999 lines, a page has 10 to 999, and the first page is 1 to 9999.
 - Readings are kept from crossing a turn too. They have no number and no theme, and aren't in the index.
 - The space after the last piece isn't waste.
-- Of the hymns that share a tune on a spread, the first prints it.
+- Two hymns share a tune only if its name and its Tune lines are both the same. Of those on a spread, the first prints it.
+- The status line names all of a tune's other hymns, and adds the height of any setting that differs from the selected hymn's.
+- A blank Tune lines takes the height of the tune's first use, not counting the hymn that's being edited.
 - A theme or a tune that's typed or imported in another case takes the spelling that the book already has.
 - A hymn moves only within its section. Editing its theme takes it to the nearer end of that section, or starts a new one.
 - When a section moves, a reading goes with the hymn before it. Readings at the very front stay there.
 - An import puts sections in the order that their themes first appear. It's refused whole if a row is wrong, if a column that's read is there twice, or if the folder's book has anything in it.
 - The index goes word by word, ignores case, accents, punctuation and invisible characters, and counts "A" and "The". Letters such as ø and æ come after z. Only a space or a dash parts two words.
-- A blank first page is a gap, which g finds at the first piece. A hymn fits a gap if its words do and its tune is on that spread.
+- A blank first page is a gap, which g finds at the first piece. A hymn fits a gap if its words do and its setting is on that spread.
 - A change is saved within a second, before Ctrl-Z suspends the program, and at exit. Quitting leaves a piece that's being carried where it is. Undo doesn't outlast the run.
 - If the last save fails, the book is printed so that it can be kept, and the exit code is 1.
 - Only one copy of the program can have a folder open. A book.json that can't be read, or in which a theme's hymns aren't together, is refused and left alone.

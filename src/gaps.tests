@@ -36,6 +36,12 @@ test "a hymn fits a gap if its words do, and its tune is on that spread" {
   expect next_gap_for(book, 2) == 1
 }
 
+test "it doesn't fit if the tune on that spread is another setting" {
+  (tall, short) = (Tune { name: "Slane", lines: 6 }, Tune { name: "Slane", lines: 5 })
+  book = book_of([hymn("a", 15, tune: short), hymn("b", 20), hymn("c", 10, tune: tall)])
+  expect next_gap_for(book, 2) is none
+}
+
 test "the gaps add up to the waste on the pages" (sketches: List<Sketch>, setup: PageSetup) {
   edition = Edition.of(sketched(sketches, setup))
   gaps = List.filled_by(sketches.size, at => edition.layout.gap_before(at))
@@ -69,16 +75,9 @@ test "a piece that fills a gap takes no room from the others" (first: Sketch, re
     var filled = copy book, without = copy book
     expect filled.move(from, to) == to
     without.remove(from)
-    placements = Layout.of(filled).placements
-    var starts = placements.map(placed => placed.start)
+    var starts = Layout.of(filled).placements.map(placed => placed.start)
     _ = starts.remove(to)
-    expected = Layout.of(without).placements.map(placed => placed.start)
-    if placements.any(placed => placed.tune_from == to) {
-      // It brought a tune, which let the next hymn into the gap as well.
-      expect starts[..to] == expected[..to] and placements[to + 1].tune_from == to
-    } else {
-      expect starts == expected
-    }
+    expect starts == Layout.of(without).placements.map(placed => placed.start)
   }
 }
 
@@ -107,10 +106,10 @@ test "a piece goes to the first gap that's found by trying every place" (
   }
 }
 
-test "a hymn in a gap may lend its tune to the next, which then fits too" {
+test "a hymn in a gap doesn't bring in the next by lending it a shorter setting" {
   (tall, short) = (Tune { name: "Slane", lines: 6 }, Tune { name: "Slane", lines: 4 })
   var book = book_of([hymn("a", 12), hymn("b", 9, tune: tall), hymn("c", 5, tune: short)])
   expect next_gap_for(book, 2) == 1
   _ = book.move(2, 1)
-  expect Layout.of(book).placements[2].last_page == 3
+  expect Layout.of(book).placements[2].first_page == 4
 }

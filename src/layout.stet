@@ -3,7 +3,7 @@
 // Spread n is page 2n, on the left, and page 2n + 1, on the right. So a page is turned exactly when
 // the spread changes.
 import ./book { Book, PageSetup }
-import ./pieces { Piece }
+import ./pieces { Piece, Tune }
 
 // A line of the book. `line` counts from 0 at the top of the left-hand page, and goes on down the
 // right-hand one.
@@ -164,7 +164,7 @@ fn choose_place(piece: Piece, earlier: [Placement], setup: PageSetup) -> (Spot, 
   lines = piece.lines()
   if piece.tune() is some(tune)
       and turns_during(free.line, lines - tune.lines, setup) == 0
-      and find_tune(tune.name, free.spread, earlier, setup) is some(source) {
+      and find_tune(tune, free.spread, earlier, setup) is some(source) {
     return (free, lines - tune.lines, source)
   }
 
@@ -172,25 +172,25 @@ fn choose_place(piece: Piece, earlier: [Placement], setup: PageSetup) -> (Spot, 
   (if has_extra_turn { Spot { spread: free.spread + 1, line: 0 } } else { free }, lines, none)
 }
 
-// Returns the position of the hymn that prints this tune on the spread that's being filled.
-fn find_tune(name: Str, spread: Size, earlier: [Placement], setup: PageSetup) -> Size? {
+// Returns the position of the hymn that prints this setting on the spread that's being filled.
+fn find_tune(tune: Tune, spread: Size, earlier: [Placement], setup: PageSetup) -> Size? {
   claim if result is some(source) {
     source < earlier.size
       and earlier[source].start.spread == spread
-      and can_lend(earlier[source], name, setup)
+      and can_lend(earlier[source], tune, setup)
   }
 
   for at, placed in reverse earlier {
     if placed.start.spread != spread { break }
-    if can_lend(placed, name, setup) { return at }
+    if can_lend(placed, tune, setup) { return at }
   }
 
   none
 }
 
 // A hymn that crosses a turn can't lend its tune, since that may be over the page.
-fn can_lend(placed: Placement, tune_name: Str, setup: PageSetup) -> Bool {
-  placed.piece.tune()?.name == tune_name
+fn can_lend(placed: Placement, tune: Tune, setup: PageSetup) -> Bool {
+  placed.piece.tune() == tune
     and placed.lines == placed.piece.lines()
     and placed.start.line + placed.lines <= spread_lines(setup)
 }

@@ -539,3 +539,26 @@ test "a list with a mistake isn't imported at all" {
     expect read_file("new/book.json") is none
   })
 }
+
+test "two settings of a tune are both printed, in a new book and in one that's opened again" {
+  with_book(() => {
+    write_file(
+      "list.csv",
+      """
+        First line,Theme,Lines,Tune,Tune lines
+        Amen chorus,Praise,6,Slane,2
+        Be thou my vision,Praise,30,Slane,16
+        """,
+    )
+    for arguments in ["new --import list.csv", "new"] {
+      program = start_hymnal(arguments)
+      program.type_text("\x1b[B")
+      expect becomes_true(
+        1s,
+        () => screen(program).contains("Slane is also the tune of 1 (2 lines)."),
+      )
+      expect screen(program).contains("0 tunes shared")
+      quit(program)
+    }
+  })
+}

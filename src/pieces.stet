@@ -10,6 +10,8 @@ pub type Label = Text
   where not it.is_blank() and not it.chars.any(char => char.is_unsafe_to_print()),
     "must be one line of text"
 
+// One setting of a tune. The same name with another height is other music, and can't stand in for
+// it.
 pub data Tune { name: Label, lines: Lines }
 
 // `lines` is the height of the whole hymn, including its tune.

@@ -6,7 +6,8 @@ import ./form { Form }
 import ./form_view
 import ./help_view
 import ./index_view
-import ./layout { Layout }
+import ./layout { Layout, Placement }
+import ./pieces { Tune }
 import ./strip
 
 const order_columns = [
@@ -135,12 +136,18 @@ fn advice(app: App) {
 
   partners = layout.placements
     .filter(other => other.number != placed.number and other.piece.tune()?.name == tune.name)
-    .filter_map(other => other.number.map(number => "{number}"))
+    .filter_map(other => partner_text(other, tune))
   if not partners.is_empty() {
     text.add("{tune.name} is also the tune of {partners.join(", ")}.")
   }
 
   ui.label(text, style: Style { color: :green })
+}
+
+// Returns a hymn's number, with the height of its tune if that's another setting.
+fn partner_text(partner: Placement, tune: Tune) -> Text? {
+  (number, lines) = (try partner.number, try partner.piece.tune()?.lines)
+  if lines == tune.lines { "{number}" } else { "{number} ({lines.with_noun("line", "lines")})" }
 }
 
 fn running_order(edit app: App) {

@@ -1,6 +1,5 @@
 // A Session runs the view with no terminal.
 import ./book { Book }
-import ./pieces { Tune }
 import ./samples { book_of, has_themes_together, hymn, reading, titles }
 
 const up = "\x1b[A"
@@ -235,6 +234,14 @@ test "the status line names the hymns that could share a tune, and warns of a pa
   expect after("").shows("Helmsley is also the tune of 3.")
   expect after("{down}{down} {up} ").shows("Sharing the tune at 1 saves 4 lines.")
   expect after("aLong\t\t21\r").shows("it has to cross a turn")
+}
+
+test "the status line gives the height of each setting that isn't the selected hymn's" {
+  var desk =
+    Desk.new(book_of([2, 4, 1, 2].map(lines => hymn("x", 5, tune: Tune { name: "Slane", lines }))))
+  expect desk.rows.has("Slane is also the tune of 2 (4 lines), 3 (1 line), 4.")
+  desk.press(down)
+  expect desk.rows.has("Slane is also the tune of 1 (2 lines), 3 (1 line), 4 (2 lines).")
 }
 
 test "? lists the keys, which do nothing until it's closed" {
