@@ -1,4 +1,6 @@
+import ./edition { Edition }
 import ./pieces { Tune }
+import ./plan
 import ./samples { hymn, reading, titles }
 
 test "hymns are gathered by theme, and other columns and empty rows are ignored" {
@@ -17,6 +19,36 @@ test "hymns are gathered by theme, and other columns and empty rows are ignored"
     hymn("Jesus lives", 20, "Easter"),
     reading("Psalm 117", 4),
   ]
+}
+
+test "an apostrophe doesn't split a section, nor a full stop a tune" {
+  book = read("""
+    First line,Theme,Lines,Tune,Tune lines
+    Bread of heaven,Lord's Supper,20,St Anne,8
+    Praise him,Praise,20,,
+    Let us break bread,Lord’s Supper,20,St. Anne,
+    """)
+  st_anne = Tune { name: "St Anne", lines: 8 }
+  expect book.pieces.map(piece => piece.value) == [
+    hymn("Bread of heaven", 20, "Lord's Supper", st_anne),
+    hymn("Let us break bread", 20, "Lord's Supper", st_anne),
+    hymn("Praise him", 20, "Praise"),
+  ]
+
+  document = plan.text(Edition.of(book))
+  expect document.starts_with("3 hymns, 2 pages, 8 lines wasted, 1 tune shared")
+  expect document.contains("lines 21–32    2 Let us break bread (words only, to the tune at 1)")
+  expect document.contains("Page 2 (left): Praise\n  lines 1–20     3 Praise him")
+}
+
+test "an accent still tells two tunes apart" {
+  book = read("""
+    First line,Theme,Lines,Tune,Tune lines
+    First,Christmas,20,Noel,8
+    Second,Christmas,20,Noël,8
+    """)
+  expect plan.text(Edition.of(book))
+    .contains("Page 1 (right): Christmas\n  lines 1–20     1 First\n  lines 21–40    2 Second\n")
 }
 
 test "it reads what Excel writes" {

@@ -219,6 +219,24 @@ test "a hymn whose theme is edited goes to that section" {
   expect desk.app.selected == 2
 }
 
+test "a saved book with two spellings keeps both, until one is typed in a third way" {
+  var desk = Desk.new(
+    Book.from_json(
+      `{"setup": {"page_lines": 40, "first_page": 1}, "pieces": [`
+        + `{"kind": "hymn", "first_line": "Bread", "theme": "Lord's Supper", "lines": 20},`
+        + `{"kind": "hymn", "first_line": "Praise him", "theme": "Praise", "lines": 20},`
+        + `{"kind": "hymn", "first_line": "Let us", "theme": "Lord’s Supper", "lines": 20}]}`
+    )
+  )
+  expect desk.shows("1 Bread Lord's") and desk.shows("3 Let us Lord’s")
+
+  desk.press("{end}e\t\t{clear_field}9\r")
+  expect desk.app.book().pieces[2].value == hymn("Let us", 9, "Lord’s Supper")
+
+  desk.press("e\t{clear_field}lords supper\r")
+  expect desk.app.book().pieces[1].value == hymn("Let us", 9, "Lord's Supper")
+}
+
 test "the page setup lays the book out again" {
   expect after("p{clear_field}50\t{clear_field}7\r").shows("4 Rise Easter 13 7")
   expect after("p{clear_field}9\r").shows("Lines a page must be a number from 10 to 999.")
