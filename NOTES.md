@@ -8,7 +8,6 @@ The spec is silent on these. Each says what the program does for now.
 - **May a hymn run from a left-hand page onto the right?** Yes, at any line, since nobody has to turn a page.
 - **Does a section need a heading or a new page?** No. Sections run on, and their themes are running heads that take no lines.
 - **What about a hymn that's taller than two pages?** It's laid out with as few turns as it can have, and flagged. A hymn that crosses a turn neither borrows a tune nor lends one.
-- **Are "Lord's Supper" and "Lord’s Supper" one theme?** No. Names that differ in more than case and spacing are different themes or tunes, however alike they look. The alternative is to compare them as the index does.
 - **Does a reading belong to a section?** Only by where it is. An import ignores its Theme and puts it after the last section so far. A hymn whose theme is edited may land just before a reading, which then moves with that section. The alternative is to give readings a theme.
 - **Must every key wait for its save?** No, saves come twice a second. So if the terminal freezes and the program is told to stop, a change from that last half second can be lost. The alternative makes carrying a piece as slow as the disk.
 
@@ -20,6 +19,7 @@ The spec is silent on these. Each says what the program does for now.
 5. Moving things never loses, repeats or alters a hymn, removing one leaves the rest as they were, and the hymns of a theme stay together.
 6. Work that was saved is never lost, and we're told when it couldn't be saved.
 7. Saving our book never erases a different one that it finds in book.json.
+8. Every book that opened before still opens, with the same order, names and numbers.
 
 ## Other rules
 - A new book has 40 lines on a page and starts on page 1. Odd pages are on the right, so page 1 faces nothing, and stays blank if the first piece needs two pages.
@@ -29,7 +29,8 @@ The spec is silent on these. Each says what the program does for now.
 - Two hymns share a tune only if its name and its Tune lines are both the same. Of those on a spread, the first prints it.
 - The status line names all of a tune's other hymns, and adds the height of any setting that differs from the selected hymn's.
 - A blank Tune lines takes the height of the tune's first use, not counting the hymn that's being edited.
-- A theme or a tune that's typed or imported in another case takes the spelling that the book already has.
+- A theme or a tune that's typed or imported takes the spelling that the book already has. Matching ignores case, extra spaces, full stops and apostrophes (' ‘ ’ ʼ). Accents and other signs tell names apart, and so does a missing space, as in "St.Anne".
+- A saved book that spells one name in two ways has two names. There, a name that's typed exactly as one of them keeps that spelling, and any other match takes the first in the running order. The hymn that's being edited counts for both. If no other hymn has a matching name, it's spelled as it's typed.
 - A hymn moves only within its section. Editing its theme takes it to the nearer end of that section, or starts a new one.
 - When a section moves, a reading goes with the hymn before it. Readings at the very front stay there.
 - An import puts sections in the order that their themes first appear. It's refused whole if a row is wrong, if a column that's read is there twice, or if the folder's book has anything in it.

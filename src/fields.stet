@@ -21,37 +21,72 @@ pub data Mistake { field: Field, problem: Text }
 
 pub fn Mistake.message(self) -> Text { "{@field.label} {@problem}." }
 
-// The themes and tunes that are in use, by `unicode.name_key`. A name that's typed in another case
-// takes the spelling that's here, so that "advent" doesn't start a second section.
-pub type Names { themes: Map<Text, Label>, tunes: Map<Text, Tune> }
+// Two themes, or two tunes, match if they have the same key.
+fn name_key(name: Str) -> Text {
+  var kept = ""
+  for char in unicode.name_key(name).chars {
+    if char is not '.' | '\'' | '‘' | '’' | 'ʼ' { kept.push_char(char) }
+  }
 
-pub fn Names.of(book: Book) -> Names {
-  var names = Names { themes: Map(), tunes: Map() }
-  for piece in book.pieces { names.learn(piece) }
+  unicode.words(kept).join(" ")
+}
+
+data Use { spelling: Label, is_edited: Bool }
+
+// The uses of each key, in the running order. A saved book may spell one key in several ways.
+type Spellings = Map<Text, List<Use>>
+
+// The themes and tunes that are in use. A name that's typed takes a spelling that's here, so that
+// "advent" doesn't start a second section.
+pub type Names {
+  themes: Spellings = Map(),
+  tunes: Spellings = Map(),
+  tune_lines: Map<Text, Lines> = Map(),  // at each spelling's first use, apart from an edited hymn
+}
+
+// `edited` is the position of a piece that's being typed again.
+pub fn Names.of(book: Book, edited: Size? = none) -> Names {
+  var names = Names {}
+  for at, piece in book.pieces { names.learn(piece, is_edited: edited == at) }
   names
 }
 
-pub fn Names.learn(edit self, piece: Piece) {
+pub fn Names.learn(edit self, piece: Piece, is_edited: Bool = false) {
   :hymn(hymn) = piece else return
-  _ = @themes.get_or_insert(unicode.name_key(hymn.theme), hymn.theme)
-  if hymn.tune is some(tune) { _ = @tunes.get_or_insert(unicode.name_key(tune.name), tune) }
+  add_use(edit @themes, Use { spelling: hymn.theme, is_edited })
+  tune = hymn.tune else return
+  add_use(edit @tunes, Use { spelling: tune.name, is_edited })
+  if not is_edited { _ = @tune_lines.get_or_insert(tune.name, tune.lines) }
+}
+
+fn add_use(edit spellings: Spellings, take use: Use) {
+  _ = spellings.get_or_insert(name_key(use.spelling), []).push_unique(use)
+}
+
+// Returns the name that's in this field, as the book spells it.
+fn spelled(typed: Typed, field: Field, spellings: Spellings) -> Label {
+  name = label(typed, field)
+  uses = spellings.get(name_key(name)) else return name
+
+  // The only use of a name can be spelled differently.
+  if uses.all(use => use.is_edited) { return name }
+
+  // A book that was edited by hand may have a spelling whose spaces aren't tidy.
+  exact = uses.first_where(use => typed.get(field) == use.spelling)
+    else uses.first_where(use => use.spelling == name)
+  exact?.spelling else uses[0].spelling
 }
 
 pub fn parse_hymn(typed: Typed, names: Names) -> Piece {
   first_line = label(typed, :first_line)
-  theme = label(typed, :theme)
+  theme = spelled(typed, :theme, names.themes)
   lines = height(typed, :lines)
   tune = parse_tune(typed, names)
   if tune is some(music) and music.lines >= lines {
     fail Mistake { field: :lines, problem: "must be more than the tune's {music.lines}" }
   }
 
-  :hymn(Hymn {
-    first_line,
-    theme: names.themes.get(unicode.name_key(theme)) else theme,
-    lines,
-    tune,
-  })
+  :hymn(Hymn { first_line, theme, lines, tune })
 }
 
 // A tune that's already in the book needn't have its height typed again.
@@ -59,13 +94,9 @@ fn parse_tune(typed: Typed, names: Names) -> Tune? {
   has_height = not tidied(typed, :tune_lines).is_empty()
   if tidied(typed, :tune).is_empty() and not has_height { return none }
 
-  name = label(typed, :tune)
-  known = names.tunes.get(unicode.name_key(name))
-    else return Tune { name, lines: height(typed, :tune_lines) }
-  Tune {
-    name: known.name,
-    lines: if has_height { height(typed, :tune_lines) } else { known.lines },
-  }
+  name = spelled(typed, :tune, names.tunes)
+  if not has_height and names.tune_lines.get(name) is some(lines) { return Tune { name, lines } }
+  Tune { name, lines: height(typed, :tune_lines) }
 }
 
 pub fn parse_reading(typed: Typed) -> Piece {

@@ -67,14 +67,13 @@ pub fn Form.apply(self, take book: Book) -> (Book, Size) {
     return (book, @position)
   }
 
-  // The old piece goes first, so that the only use of a name can be spelled differently.
-  if not @is_new { book.remove(@position) }
   piece = if @kind is :hymn {
-    fields.parse_hymn(@typed, Names.of(book))
+    fields.parse_hymn(@typed, Names.of(book, edited: if @is_new { none } else { @position }))
   } else {
     fields.parse_reading(@typed)
   }
 
+  if not @is_new { book.remove(@position) }
   position = book.insert(@position, piece)
   (book, position)
 }

@@ -68,3 +68,25 @@ test "a name that's typed takes the book's spelling, though the book may have se
 fn themes_of(book: Book) -> List<Str> { book.pieces.filter_map(piece => piece.theme()) }
 
 fn tunes_of(book: Book) -> List<Str> { book.pieces.filter_map(piece => piece.tune()?.name[..]) }
+
+// Returns the theme that the hymn at this position has, once its own has been typed over.
+fn retyped(themes: [Str], position: Size, theme: Str) -> Text {
+  book = book_of(themes.map(old_theme => hymn("x", 5, old_theme)))
+  var form = Form.editing(book, position)
+  form.typed[:theme] = theme
+  (changed, at) = form.apply(book)
+  changed.pieces[at].theme() else panic("it's a hymn")
+}
+
+test "the only use of a name can be respelled, but not one of several" {
+  expect retyped(["lords supper", "Praise"], 0, "Lord’s Supper") == "Lord’s Supper"
+  expect retyped(["lords supper", "lords supper"], 0, "Lord’s Supper") == "lords supper"
+}
+
+test "of two spellings, it takes the one that's typed, or else the first, even if that's its own" {
+  both: [Str] = ["Lord's Supper", "Lord’s Supper"]
+  position = each(0..2)
+  expect retyped(both, position, "Lord's Supper") == "Lord's Supper"
+  expect retyped(both, position, " Lord’s  Supper") == "Lord’s Supper"
+  expect retyped(both, position, "lord’s supper") == "Lord's Supper"
+}
