@@ -51,6 +51,26 @@ test "an accent still tells two tunes apart" {
     .contains("Page 1 (right): Christmas\n  lines 1–20     1 First\n  lines 21–40    2 Second\n")
 }
 
+test "a reading goes with the hymns that have its theme, and doesn't choose the spelling" {
+  book = read("""
+    First line,Theme,Lines,Kind
+    Come thou,Advent,9,
+    Luke 2,christmas,4,reading
+    Lo he comes,Advent,9,
+    Joy to the world,Christmas,9,
+    Isaiah 40,Advent,4,reading
+    Collect,Harvest,4,reading
+    """)
+  expect book.pieces.map(piece => piece.value) == [
+    hymn("Come thou", 9, "Advent"),
+    hymn("Lo he comes", 9, "Advent"),
+    reading("Isaiah 40", 4),
+    reading("Luke 2", 4),
+    hymn("Joy to the world", 9, "Christmas"),
+    reading("Collect", 4),
+  ]
+}
+
 test "it reads what Excel writes" {
   expect titles(read("\u{feff}first_line;theme;lines\r\nLo, he comes;Advent;30\r\n"))
     == "Lo, he comes"
