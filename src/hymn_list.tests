@@ -71,6 +71,63 @@ test "a reading goes with the hymns that have its theme, and doesn't choose the 
   ]
 }
 
+// Cells with the same number name one theme.
+table ThemeCell | text: Str         | group: Int {
+  advent        | "Advent"          | 1
+  small_advent  | "advent"          | 1
+  supper        | "Lord's Supper"   | 2
+  curly_supper  | "LORD’S  SUPPER." | 2
+  harvest       | "Harvest"         | 3
+  stops         | "..."             | 4
+}
+
+// A reading's Theme may be blank, or something that no hymn could have.
+type Listed = hymn(ThemeCell) | reading(ThemeCell) | blank_reading | odd_reading
+
+fn Listed.csv(self, title: Str) -> Text {
+  match self {
+    :hymn(theme) => "{title},{theme.text},5,\n"
+    :reading(theme) => "{title},{theme.text},5,reading\n"
+    :blank_reading => "{title}, ,5,reading\n"
+    :odd_reading => "{title},\x07,5,reading\n"
+  }
+}
+
+// The theme of the first hymn that matches this row, which is how its section is spelled.
+fn section_of(row: Listed, rows: [Listed]) -> Str? {
+  (:hymn(theme) | :reading(theme)) = row else return none
+  for other in rows {
+    if other is :hymn(sung) and sung.group == theme.group { return sung.text }
+  }
+
+  none
+}
+
+test "each row is in its theme's section, or else the last so far, in the list's order" (
+  rows: List<Listed>,
+) {
+  var list = "First line,Theme,Lines,Kind\n"
+
+  // Each piece with its section's number, which is 0 before the first.
+  var sections = List<Str>(), expected = List<(Int, Piece)>()
+  for at, row in rows {
+    list.add(row.csv("{at}"))
+    theme = section_of(row, rows)
+    if theme is some(name) { _ = sections.push_unique(name) }
+    number = if theme is some(name) { sections.find(name).map(found => found + 1) } else { none }
+    piece = if row is :hymn(_) and theme is some(name) {
+      hymn("{at}", 5, name.replace("  ", " "))
+    } else {
+      reading("{at}", 5)
+    }
+
+    expected.push((number else sections.size, piece))
+  }
+
+  expected.sort_by(entry => entry.0)
+  expect read(list).pieces.map(piece => piece.value) == expected.map(entry => entry.1)
+}
+
 test "it reads what Excel writes" {
   expect titles(read("\u{feff}first_line;theme;lines\r\nLo, he comes;Advent;30\r\n"))
     == "Lo, he comes"
