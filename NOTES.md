@@ -8,7 +8,6 @@ The spec is silent on these. Each says what the program does for now.
 - **May a hymn run from a left-hand page onto the right?** Yes, at any line, since nobody has to turn a page.
 - **Does a section need a heading or a new page?** No. Sections run on, and their themes are running heads that take no lines.
 - **What about a hymn that's taller than two pages?** It's laid out with as few turns as it can have, and flagged. A hymn that crosses a turn neither borrows a tune nor lends one.
-- **Does a reading belong to a section?** Only by where it is. An import ignores its Theme and puts it after the last section so far. A hymn whose theme is edited may land just before a reading, which then moves with that section. The alternative is to give readings a theme.
 - **Must every key wait for its save?** No, saves come twice a second. So if the terminal freezes and the program is told to stop, a change from that last half second can be lost. The alternative makes carrying a piece as slow as the disk.
 
 ## Rules that must always hold
@@ -32,8 +31,9 @@ The spec is silent on these. Each says what the program does for now.
 - A theme or a tune that's typed or imported takes the spelling that the book already has. Matching ignores case, extra spaces, full stops and apostrophes (' ‘ ’ ʼ). Accents and other signs tell names apart, and so does a missing space, as in "St.Anne".
 - A saved book that spells one name in two ways has two names. There, a name that's typed exactly as one of them keeps that spelling, and any other match takes the first in the running order. The hymn that's being edited counts for both. If no other hymn has a matching name, it's spelled as it's typed.
 - A hymn moves only within its section. Editing its theme takes it to the nearer end of that section, or starts a new one.
-- When a section moves, a reading goes with the hymn before it. Readings at the very front stay there.
+- When a section moves, a reading goes with the hymn before it, whatever Theme it was imported with. Readings at the very front stay there.
 - An import puts sections in the order that their themes first appear. It's refused whole if a row is wrong, if a column that's read is there twice, or if the folder's book has anything in it.
+- An imported reading whose Theme matches that of any hymn in the list is grouped with that theme's hymns, in the list's order. Its row counts for the order of sections, but not for the theme's spelling. Any other reading goes after the last section so far.
 - The index goes word by word, ignores case, accents, punctuation and invisible characters, and counts "A" and "The". Letters such as ø and æ come after z. Only a space or a dash parts two words.
 - A blank first page is a gap, which g finds at the first piece. A hymn fits a gap if its words do and its setting is on that spread.
 - A change is saved within a second, before Ctrl-Z suspends the program, and at exit. Quitting leaves a piece that's being carried where it is. Undo doesn't outlast the run.

@@ -31,6 +31,12 @@ fn name_key(name: Str) -> Text {
   unicode.words(kept).join(" ")
 }
 
+// Returns none if the theme is blank.
+pub fn theme_key(typed: Typed) -> Text? {
+  theme = tidied(typed, :theme)
+  if theme.is_empty() { none } else { name_key(theme) }
+}
+
 data Use { spelling: Label, is_edited: Bool }
 
 // The uses of each key, in the running order. A saved book may spell one key in several ways.

@@ -15,22 +15,50 @@ Problem is Shown {
   fn text(self) -> LogLine { "line {@line}: {system.unquoted_line(@message)}" }
 }
 
-// Sections come in the order that their themes first appear, and keep the list's order inside.
+// A reading has no theme, but its row may, to say where it goes.
+data Row { piece: Piece, theme_key: Text? }
+
 pub fn read(text: Str) -> Book {
   // A named reader would refuse a repeated heading, even on a column that's ignored.
   var rows = csv.reader(text, csv.guess_separator(text))
   headings: List<Text> = if rows.next() { rows.row.map(cell => keyword(cell)) } else { [] }
   check_headings(headings)
 
-  var book = Book.new(), names = Names.of(book)
+  var listed = List<Row>(), names = Names.of(Book.new())
   while rows.next() {
     if rows.row.all(cell => unicode.trim(cell).is_empty()) { continue }
-    piece = parse_row(rows, headings, names) catch fields.Mistake(mistake) {
+    row = parse_row(rows, headings, names) catch fields.Mistake(mistake) {
       fail Problem { line: rows.line, message: mistake.message() }
     }
 
-    names.learn(piece)
-    _ = book.insert(book.pieces.size, piece)
+    names.learn(row.piece)
+    listed.push(row)
+  }
+
+  arrange(listed)
+}
+
+// Sections come in the order that their themes first appear, and keep the list's order inside. A
+// reading whose theme no hymn has goes in the last section so far.
+fn arrange(rows: [Row]) -> Book {
+  sung = Set.of(rows.filter(row => row.piece is :hymn(_)).filter_map(row => row.theme_key))
+
+  // The first of these is for the readings that come before any section.
+  var sections: List<List<Piece>> = [[]], positions = Map<Text, Size>()
+  for row in rows {
+    position = if row.theme_key is some(key) and sung.has(key) {
+      positions.get_or_insert(key, sections.size)
+    } else {
+      sections.size - 1
+    }
+
+    if position == sections.size { sections.push([]) }
+    sections[position].push(row.piece)
+  }
+
+  var book = Book.new()
+  for section in sections {
+    for piece in section { _ = book.insert(book.pieces.size, piece) }
   }
 
   book
@@ -49,7 +77,7 @@ fn check_headings(headings: [Text]) {
   }
 }
 
-fn parse_row(rows: csv.Reader, headings: [Text], names: Names) -> Piece {
+fn parse_row(rows: csv.Reader, headings: [Text], names: Names) -> Row {
   if rows.row.size != headings.size {
     fail csv.ParseError { line: rows.line, kind: :wrong_cell_count }
   }
@@ -60,7 +88,7 @@ fn parse_row(rows: csv.Reader, headings: [Text], names: Names) -> Piece {
     if Field.from_name(heading) is some(field) { typed[field] = rows.row[at] }
   }
 
-  match kind {
+  piece = match kind {
     "" | "hymn" => fields.parse_hymn(typed, names)
     "reading" => {
       typed[:title] = typed.get(:first_line) else panic("that column is required")
@@ -68,4 +96,6 @@ fn parse_row(rows: csv.Reader, headings: [Text], names: Names) -> Piece {
     }
     else => fail Problem { line: rows.line, message: "Kind must be hymn, reading or blank." }
   }
+
+  Row { piece, theme_key: fields.theme_key(typed) }
 }

@@ -31,7 +31,8 @@ def write_list():
             hymns[first_line] = (lines, tune)
             rows.writerow([first_line, f"Theme {rng.randrange(40)}", lines, *tune, ""])
             if n % 10 == 9:
-                rows.writerow([f"Psalm {n}", "", rng.randint(1, 9), "", "", "reading"])
+                theme = rng.choice(["", f"theme {rng.randrange(50)}"])
+                rows.writerow([f"Psalm {n}", theme, rng.randint(1, 9), "", "", "reading"])
     return hymns
 
 
