@@ -1,14 +1,7 @@
 # Notes
 
 ## Open questions
-The spec is silent on these. Each says what the program does for now.
-
-- **Does a hymn's height include its tune?** Yes. A hymn with a tune also says how many of its lines the tune takes, and that's what sharing saves.
-- **Must hymns that share a tune be on opposite pages?** No. The same spread is enough, even the same page.
-- **May a hymn run from a left-hand page onto the right?** Yes, at any line, since nobody has to turn a page.
-- **Does a section need a heading or a new page?** No. Sections run on, and their themes are running heads that take no lines.
-- **What about a hymn that's taller than two pages?** It's laid out with as few turns as it can have, and flagged. A hymn that crosses a turn neither borrows a tune nor lends one.
-- **Must every key wait for its save?** No, saves come twice a second. So if the terminal freezes and the program is told to stop, a change from that last half second can be lost. The alternative makes carrying a piece as slow as the disk.
+None.
 
 ## Rules that must always hold
 1. Nobody turns a page during a hymn that fits on two facing pages.
@@ -23,20 +16,25 @@ The spec is silent on these. Each says what the program does for now.
 ## Other rules
 - A new book has 40 lines on a page and starts on page 1. Odd pages are on the right, so page 1 faces nothing, and stays blank if the first piece needs two pages.
 - A height is 1 to 999 lines, a page has 10 to 999, and the first page is 1 to 9999.
+- A hymn's height includes its tune. Tune lines says how many of its lines the tune takes, and that's what sharing saves.
+- A hymn may run from a left-hand page onto the right, at any line.
+- A hymn that's taller than two pages has as few turns as it can, and is flagged. A hymn that crosses a turn neither borrows a tune nor lends one.
+- Sections run on, with no heading or new page. Their themes are running heads that take no lines.
 - Readings are kept from crossing a turn too. They have no number and no theme, and aren't in the index.
 - The space after the last piece isn't waste.
-- Two hymns share a tune only if its name and its Tune lines are both the same. Of those on a spread, the first prints it.
+- Two hymns share a tune only if its name and its Tune lines are both the same. Of those on a spread, the first prints it, even if they're on the same page.
 - The status line names all of a tune's other hymns, and adds the height of any setting that differs from the selected hymn's.
 - A blank Tune lines takes the height of the tune's first use, not counting the hymn that's being edited.
 - A theme or a tune that's typed or imported takes the spelling that the book already has. Matching ignores case, extra spaces, full stops and apostrophes (' ‘ ’ ʼ). Accents and other signs tell names apart, and so does a missing space, as in "St.Anne".
 - A saved book that spells one name in two ways has two names. There, a name that's typed exactly as one of them keeps that spelling, and any other match takes the first in the running order. The hymn that's being edited counts for both. If no other hymn has a matching name, it's spelled as it's typed.
-- A hymn moves only within its section. Editing its theme takes it to the nearer end of that section, or starts a new one.
+- A hymn moves only within its section. Editing its theme takes it to the nearer end of that section, or starts a new one. If it lands just before a reading, that reading then moves with its section.
 - When a section moves, a reading goes with the hymn before it, whatever Theme it was imported with. Readings at the very front stay there.
-- An import puts sections in the order that their themes first appear. It's refused whole if a row is wrong, if a column that's read is there twice, or if the folder's book has anything in it.
+- An import puts sections in the order that their themes first appear. It's refused whole if a row is wrong or short, if a line ends in CR alone, if a column that's read is there twice, or if the folder's book has anything in it.
 - An imported reading whose Theme matches that of any hymn in the list is grouped with that theme's hymns, in the list's order. Its row counts for the order of sections, but not for the theme's spelling. Any other reading goes after the last section so far.
 - The index goes word by word, ignores case, accents, punctuation and invisible characters, and counts "A" and "The". Letters such as ø and æ come after z. Only a space or a dash parts two words.
+- A range of five-digit pages is cut short on the screen, but not in the plan.
 - A blank first page is a gap, which g finds at the first piece. A hymn fits a gap if its words do and its setting is on that spread.
-- A change is saved within a second, before Ctrl-Z suspends the program, and at exit. Quitting leaves a piece that's being carried where it is. Undo doesn't outlast the run.
+- No key waits for its save. Changes are saved twice a second, before Ctrl-Z suspends the program, and at exit. Quitting leaves a piece that's being carried where it is. Undo doesn't outlast the run.
 - If the last save fails, the book is printed so that it can be kept, and the exit code is 1.
 - Only one copy of the program can have a folder open. A book.json that can't be read, or in which a theme's hymns aren't together, is refused and left alone.
 - Before a save replaces a book.json that holds anything but the book that was last read or saved, its bytes are kept as book-other-N.json, with the lowest free N from 1. If it can't be read or kept, it's left alone and the save has failed. The latest copy is named on the screen for the rest of the run, and in a message at exit.
