@@ -23,7 +23,7 @@ None.
 - Readings are kept from crossing a turn too. They have no number and no theme, and aren't in the index.
 - The space after the last piece isn't waste.
 - Two hymns share a tune only if its name and its Tune lines are both the same. Of those on a spread, the first prints it, even if they're on the same page.
-- The status line names all of a tune's other hymns, and adds the height of any setting that differs from the selected hymn's.
+- The status line names all of a tune's other hymns, and adds the height of any setting that differs from the selected hymn's. It wraps onto three rows at most.
 - A blank Tune lines takes the height of the tune's first use, not counting the hymn that's being edited.
 - A theme or a tune that's typed or imported takes the spelling that the book already has. Matching ignores case, extra spaces, full stops and apostrophes (' ‘ ’ ʼ). Accents and other signs tell names apart, and so does a missing space, as in "St.Anne".
 - A saved book that spells one name in two ways has two names. There, a name that's typed exactly as one of them keeps that spelling, and any other match takes the first in the running order. The hymn that's being edited counts for both. If no other hymn has a matching name, it's spelled as it's typed.

@@ -20,6 +20,9 @@ const order_columns = [
   ui.TableColumn { title: "Gap", width: :fixed(4), align: :right },
 ]
 
+// A tune may have hundreds of hymns, and naming them mustn't crowd out the running order.
+const advice_rows = 3
+
 // This runs several times for each key, so it changes the state only inside a handler.
 pub fn show(edit app: App) {
   ui.intercept_keys(_ => {
@@ -141,7 +144,8 @@ fn advice(app: App) {
     text.add("{tune.name} is also the tune of {partners.join(", ")}.")
   }
 
-  ui.label(text, style: Style { color: :green })
+  // With their heights, even a few hymns can be too many for one row.
+  ui.column(height: :at_most(advice_rows), () => ui.text(text, style: Style { color: :green }))
 }
 
 // Returns a hymn's number, with the height of its tune if that's another setting.

@@ -262,6 +262,25 @@ test "the status line gives the height of each setting that isn't the selected h
   expect desk.rows.has("Slane is also the tune of 1 (2 lines), 3 (1 line), 4 (2 lines).")
 }
 
+// Every other hymn has the same setting, so the third shares the first one's.
+fn third_of(count: Size) -> Desk {
+  settings = List.filled_by(count, at => Tune { name: "Slane", lines: 2 + at % 2 })
+  var desk = Desk.new(book_of(settings.map(tune => hymn("x", 5, tune: tune))))
+  desk.press(down + down)
+  desk
+}
+
+test "the status line wraps to name them all, but leaves room for the running order" {
+  expect third_of(4).rows.join(" ").contains("is also the tune of 1, 2 (3 lines), 4 (3 lines).")
+  expect third_of(200).shows("3 x Praise ♪1 Slane") and third_of(200).shows("quit")
+}
+
+test "the status line keeps its row when it has nothing to say" {
+  tune: Tune? = each(none, Tune { name: "Slane", lines: 2 })
+  desk = Desk.new(book_of([hymn("a", 5, tune: tune)] + List.filled(30, hymn("b", 5))))
+  expect desk.rows[22].is_empty() and not desk.rows[21].is_empty()
+}
+
 test "? lists the keys, which do nothing until it's closed" {
   expect after("?").shows("move this whole section")
   expect after("?D]").app.book() == sample() and after("?{escape}").app.screen is :order
