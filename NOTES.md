@@ -12,6 +12,9 @@ None.
 6. Work that was saved is never lost, and we're told when it couldn't be saved.
 7. Saving our book never erases a different one that it finds in book.json.
 8. Every book that opened before still opens, with the same order, names and numbers.
+9. Arranging never makes the book end later.
+10. Arranging never changes a pinned hymn's number, or takes a piece out of its section.
+11. An arranged book has the same pieces, unaltered, and keeps every rule about turns, tunes, numbers and the index.
 
 ## Other rules
 - A new book has 40 lines on a page and starts on page 1. Odd pages are on the right, so page 1 faces nothing, and stays blank if the first piece needs two pages.
@@ -29,6 +32,14 @@ None.
 - A saved book that spells one name in two ways has two names. There, a name that's typed exactly as one of them keeps that spelling, and any other match takes the first in the running order. The hymn that's being edited counts for both. If no other hymn has a matching name, it's spelled as it's typed.
 - A hymn moves only within its section. Editing its theme takes it to the nearer end of that section, or starts a new one. If it lands just before a reading, that reading then moves with its section.
 - When a section moves, a reading goes with the hymn before it, whatever Theme it was imported with. Readings at the very front stay there.
+- Pinning or unpinning is one step of undo. A pin is saved with its piece, and stays with it through edits and moves. A piece that's added is unpinned. Pins bind only o and O, and aren't in the plan.
+- A section runs from its first hymn up to the next section's first hymn. Arranging changes only the order inside a section, which still begins with a hymn. Readings at the very front stay as they are, and on one of them o says "This reading isn't in a section."
+- In arranging, a pinned reading keeps the same count of hymns before it, and pinned pieces keep their order among themselves.
+- An order is shorter if the book ends earlier, by page and then by line. For o, it's also shorter if the book ends at the same place and the section ends earlier.
+- For o on a section of up to seven pieces, or O on a book of up to seven, the order is the shortest, and of those it renumbers the fewest hymns. With more pieces it may be neither, and pressing the key again may find a shorter one. The same book and key give the same order on any machine.
+- O leaves a section as it was if its new order wouldn't help the book to end earlier.
+- A shorter order is one step of undo, keeps the same piece selected, and is reported for the whole book, as in "Arranged. Pages: 5 to 4. Wasted lines: 50 to 0. Renumbered: 2." Otherwise it says "No shorter order was found.", and undo and redo are left as they were.
+- o and O take under 2 seconds on 650 hymns, and under 15 on 5,000. They and * do nothing in an empty book, or while a piece is being carried.
 - An import puts sections in the order that their themes first appear. It's refused whole if a row is wrong or short, if a line ends in CR alone, if a column that's read is there twice, or if the folder's book has anything in it.
 - An imported reading whose Theme matches that of any hymn in the list is grouped with that theme's hymns, in the list's order. Its row counts for the order of sections, but not for the theme's spelling. Any other reading goes after the last section so far.
 - The index goes word by word, ignores case, accents, punctuation and invisible characters, and counts "A" and "The". Letters such as ø and æ come after z. Only a space or a dash parts two words.
