@@ -162,6 +162,13 @@ pub fn App.fill_gap(edit self) {
   @notice = "Moved into a gap. The waste was {before}, and is now {@edition.wasted_lines()}."
 }
 
+pub fn App.toggle_pin(edit self) {
+  if @current() is none { return }
+  var book = copy @book()
+  book.toggle_pin(@selected)
+  @change_to(book, @selected)
+}
+
 pub fn App.edit_selected(edit self) {
   if @current() is not none { @screen = :form(Form.editing(@book(), @selected)) }
 }

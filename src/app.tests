@@ -8,6 +8,7 @@ type Step =
   | carry(first_to: u8, then_to: u8, is_put_back: Bool)
   | move_section(Direction)
   | fill_gap
+  | toggle_pin
   | add(Sketch)
   | retitle
   | remove
@@ -51,6 +52,16 @@ fn App.take_step(edit self, step: Step, title: Str) {
       if chosen is some(piece) {
         _ = expected.remove(from)
         expected.insert(@selected, piece)
+      }
+    }
+    :toggle_pin => {
+      @toggle_pin()
+      expect @selected == from
+      if chosen is some(piece) {
+        expected[from] = match piece {
+          :hymn(hymn) => :hymn(pieces.Hymn { ..hymn, pinned: not hymn.pinned })
+          :reading(reading) => :reading(pieces.Reading { ..reading, pinned: not reading.pinned })
+        }
       }
     }
     :add(sketch) => {

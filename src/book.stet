@@ -117,6 +117,13 @@ pub fn Book.remove(edit self, position: Size) {
   _ = @pieces.remove(position)
 }
 
+pub fn Book.toggle_pin(edit self, position: Size) {
+  require position < @pieces.size
+
+  piece = @pieces[position]
+  @pieces[position] = Frozen.of(piece.with_pin(not piece.is_pinned()))
+}
+
 // Returns the first and last positions that a piece can move to. A hymn stays in its section.
 pub fn Book.move_range(self, position: Size) -> (Size, Size) {
   require position < @pieces.size

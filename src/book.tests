@@ -165,6 +165,16 @@ test "book.json is written as it always was" {
   expect book.to_json() == saved and Book.from_json(saved) == book
 }
 
+test "a pin is saved with its piece" {
+  var book = two_sections()
+  book.toggle_pin(1)
+  book.toggle_pin(2)
+  saved = book.to_json()
+  expect saved.count(`"pinned": true`) == 2 and saved.count("pinned") == 2
+  expect Book.from_json(saved).pieces.map(piece => piece.is_pinned())
+    == [false, true, true, false, false]
+}
+
 test "a file that was edited badly is refused" {
   saved = two_sections().to_json()
   with_tune = `"lines": 5, "tune": {"name": "Slane", "lines": 5}`

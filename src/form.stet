@@ -73,7 +73,8 @@ pub fn Form.apply(self, take book: Book) -> (Book, Size) {
     fields.parse_reading(@typed)
   }
 
+  pinned = not @is_new and book.pieces[@position].is_pinned()
   if not @is_new { book.remove(@position) }
-  position = book.insert(@position, piece)
+  position = book.insert(@position, piece.with_pin(pinned))
   (book, position)
 }

@@ -10,6 +10,7 @@ const keys: [(Str, Str)] = [
   ("g", "go to the next gap"),
   ("f", "move this into the next gap that it fits"),
   ("[ ]", "move this whole section earlier or later"),
+  ("*", "pin or unpin. Arranging leaves a pin where it is"),
   ("i or /", "see the index of first lines, and find a hymn"),
   ("a, r", "add a hymn, or a reading"),
   ("e or Enter", "edit"),

@@ -15,14 +15,22 @@ pub type Label = Text
 pub data Tune { name: Label, lines: Lines }
 
 // `lines` is the height of the whole hymn, including its tune.
-pub data Hymn { first_line: Label, theme: Label, lines: Lines, tune: Tune? = none }
-  where (tune?.lines else 0) < lines, "the tune must be shorter than the whole hymn"
+pub data Hymn {
+  first_line: Label,
+  theme: Label,
+  lines: Lines,
+  tune: Tune? = none,
+  pinned: Bool = false,
+} where (tune?.lines else 0) < lines, "the tune must be shorter than the whole hymn"
 
 // A reading has no theme, so it can go wherever there's a gap.
-pub data Reading { title: Label, lines: Lines }
+pub data Reading { title: Label, lines: Lines, pinned: Bool = false }
 
 pub type Piece = hymn(Hymn) | reading(Reading)
 
+// Only a pin is saved, and not the lack of one, so a book with no pins is written as it always was.
+pub Hymn is Json { omits_defaults = true }
+pub Reading is Json { omits_defaults = true }
 pub Piece is Json { tag = :member("kind") }
 
 pub fn Piece.title(self) -> Str {
@@ -50,4 +58,18 @@ pub fn Piece.theme(self) -> Str? {
 
 pub fn Piece.tune(self) -> read Tune? {
   if self is :hymn(hymn) and hymn.tune is some(tune) { tune } else { none }
+}
+
+pub fn Piece.is_pinned(self) -> Bool {
+  match self {
+    :hymn(hymn) => hymn.pinned
+    :reading(reading) => reading.pinned
+  }
+}
+
+pub fn Piece.with_pin(self, pinned: Bool) -> Piece {
+  match self {
+    :hymn(hymn) => :hymn(Hymn { ..hymn, pinned })
+    :reading(reading) => :reading(Reading { ..reading, pinned })
+  }
 }

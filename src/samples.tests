@@ -8,6 +8,8 @@ pub fn hymn(first_line: Str, lines: Lines, theme: Str = "Praise", tune: Tune? = 
 
 pub fn reading(title: Str, lines: Lines) -> Piece { :reading(Reading { title, lines }) }
 
+pub fn pinned(piece: Piece) -> Piece { piece.with_pin(true) }
+
 // Pages of ten lines, starting on the left.
 pub const small_pages = PageSetup { page_lines: 10, first_page: 2 }
 

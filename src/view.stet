@@ -84,6 +84,7 @@ fn browsing_keys(edit app: App) {
   if ui.is_pressed(:char('f'), help: "fill") { app.fill_gap() }
   if ui.is_pressed(:char('[')) { app.move_section(:earlier) }
   if ui.is_pressed(:char(']')) { app.move_section(:later) }
+  if ui.is_pressed(:char('*')) { app.toggle_pin() }
   if ui.is_pressed(:char('a'), help: "add") {
     app.screen = :form(Form.adding(:hymn, app.book(), app.selected))
   }
@@ -169,7 +170,7 @@ fn running_order(edit app: App) {
 fn order_cell(layout: Layout, at: Size, column: Size) {
   placed = layout.placements[at]
   (text, color) = match column {
-    0 => (if placed.number is some(number) { "{number}" } else { "¶" }, tui.Color.usual)
+    0 => (number_text(placed), tui.Color.usual)
     1 => ("{placed.piece.title()}", :usual)
     2 => ("{placed.piece.theme() else "(reading)"}", :usual)
     3 => (tune_text(layout, at), if placed.tune_from is none { tui.Color.usual } else { :green })
@@ -180,6 +181,12 @@ fn order_cell(layout: Layout, at: Size, column: Size) {
 
   style = Style { color, italic: placed.number is none }
   ui.label(text, style: style, align: order_columns[column].align)
+}
+
+// The pin goes by the number, since a narrow screen cuts the wider columns short.
+fn number_text(placed: Placement) -> Text {
+  pin = if placed.piece.is_pinned() { "*" } else { "" }
+  if placed.number is some(number) { "{pin}{number}" } else { "{pin}¶" }
 }
 
 fn gap_text(layout: Layout, at: Size) -> Text {

@@ -121,10 +121,10 @@ test "Space leaves a piece where it was carried, and Esc puts it back" {
 
 // Otherwise Esc would throw away a change that was made meanwhile, and it couldn't be undone.
 test "while a piece is carried, no key changes the book in another way" {
-  key = each("D", "\x1b[3~", "]", "f", "u", "U", "a", "r", "e", "p")
+  key = each("D", "\x1b[3~", "]", "f", "u", "U", "a", "r", "e", "p", "*")
   desk = after("{end}Dr1\t1\ru\x1b[H {down}{key}")
   expect desk.order() == "Wake Come Hark Rise" and desk.app.screen is :order
-  expect desk.app.is_carrying()
+  expect desk.app.is_carrying() and not desk.shows("*")
 }
 
 test "a hymn that's carried stops at the end of its section" {
@@ -166,6 +166,29 @@ test "f moves a reading into a gap that it fits" {
   expect desk.order() == "Come Psalm Wake Hark Rise" and desk.app.selected == 1
   expect desk.shows("The waste was 9, and is now 6.")
   expect after("{end}ff").shows("No other gap") and after("{end}fu").app.book() == sample()
+}
+
+test "* pins or unpins a hymn or a reading, as one step of undo" {
+  desk = after("*{end}*")
+  expect desk.shows("*1 Come") and desk.shows("*¶ Psalm")
+  expect desk.rows.count(row => row.contains("*")) == 2
+  expect after("**").app.book() == sample() and after("*u").app.book() == sample()
+  expect after("**u").shows("*1 Come") and after("*uU").shows("*1 Come")
+}
+
+test "a pin stays with its piece through edits and moves, and a new piece has none" {
+  expect after("*e!\r {down} ").shows("*2 Come!") and after("*]").shows("*2 Come")
+  expect after("*e\t{clear_field}easter\r").shows("*3 Come Easter")
+  expect after("{end}*e!\rf").rows_from("*¶ Psalm! (reading) 3 3 5", 2)[1].starts_with("2 Wake")
+  expect after("*e\ruu").shows("There's nothing to undo.") and not after("*e\ru").shows("*")
+  expect after("{down}*{up}aNew\t\t5\r").rows.count(row => row.contains("*")) == 1
+}
+
+test "the keys for pins and arranging do nothing in an empty book" {
+  var desk = Desk.new(Book.new())
+  before = copy desk.rows
+  desk.press("*")
+  expect desk.rows == before
 }
 
 test "the index is in alphabetical order, and follows a move" {
