@@ -41,6 +41,7 @@ None.
 - A shorter order is one step of undo, keeps the same piece selected, and is reported for the whole book, as in "Arranged. Pages: 5 to 4. Wasted lines: 50 to 0. Renumbered: 2." Otherwise it says "No shorter order was found.", and undo and redo are left as they were.
 - o and O take under 2 seconds on 650 hymns, and under 15 on 5,000. They and * do nothing in an empty book, or while a piece is being carried.
 - An import puts sections in the order that their themes first appear. It's refused whole if a row is wrong or short, if a line ends in CR alone, if a column that's read is there twice, or if the folder's book has anything in it.
+- A list's Pinned column holds yes, no or blank, in any case. Anything else makes the row wrong.
 - An imported reading whose Theme matches that of any hymn in the list is grouped with that theme's hymns, in the list's order. Its row counts for the order of sections, but not for the theme's spelling. Any other reading goes after the last section so far.
 - The index goes word by word, ignores case, accents, punctuation and invisible characters, and counts "A" and "The". Letters such as ø and æ come after z. Only a space or a dash parts two words.
 - A range of five-digit pages is cut short on the screen, but not in the plan.

@@ -7,7 +7,10 @@ import ./fields { Field, Names, Typed }
 import ./pieces { Piece }
 
 const required_columns = [Field.first_line, Field.theme, Field.lines]
-const known_headings: [Str] = ["first_line", "theme", "lines", "tune", "tune_lines", "kind"]
+
+const known_headings: [Str] = [
+  "first_line", "theme", "lines", "tune", "tune_lines", "kind", "pinned",
+]
 
 pub data Problem { line: Size, message: Text }
 
@@ -82,9 +85,10 @@ fn parse_row(rows: csv.Reader, headings: [Text], names: Names) -> Row {
     fail csv.ParseError { line: rows.line, kind: :wrong_cell_count }
   }
 
-  var typed = Map<Field, Text>(), kind = ""
+  var typed = Map<Field, Text>(), kind = "", pin = ""
   for at, heading in headings {
     if heading == "kind" { kind = keyword(rows.row[at]) }
+    if heading == "pinned" { pin = keyword(rows.row[at]) }
     if Field.from_name(heading) is some(field) { typed[field] = rows.row[at] }
   }
 
@@ -97,5 +101,11 @@ fn parse_row(rows: csv.Reader, headings: [Text], names: Names) -> Row {
     else => fail Problem { line: rows.line, message: "Kind must be hymn, reading or blank." }
   }
 
-  Row { piece, theme_key: fields.theme_key(typed) }
+  pinned = match pin {
+    "yes" => true
+    "" | "no" => false
+    else => fail Problem { line: rows.line, message: "Pinned must be yes, no or blank." }
+  }
+
+  Row { piece: piece.with_pin(pinned), theme_key: fields.theme_key(typed) }
 }

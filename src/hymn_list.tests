@@ -1,7 +1,7 @@
 import ./edition { Edition }
 import ./pieces { Tune }
 import ./plan
-import ./samples { hymn, reading, titles }
+import ./samples { hymn, pinned, reading, titles }
 
 test "hymns are gathered by theme, and other columns and empty rows are ignored" {
   book = read("""
@@ -128,6 +128,24 @@ test "each row is in its theme's section, or else the last so far, in the list's
   expect read(list).pieces.map(piece => piece.value) == expected.map(entry => entry.1)
 }
 
+test "Pinned is yes, no or blank, in any case" {
+  book = read("""
+    First line,Theme,Lines,Kind,PINNED
+    A,Praise,9,,Yes
+    B,Praise,9,,NO
+    C,Praise,9,,
+    Psalm,,4,reading, yes
+    """)
+  expect book.pieces.map(piece => piece.value)
+    == [pinned(hymn("A", 9)), hymn("B", 9), hymn("C", 9), pinned(reading("Psalm", 4))]
+
+  wrong = each("maybe", "y", "true", "yes no", "*")
+  expect read("First line,Theme,Lines,Pinned\nA,Lent,9,yes\nB,Lent,9,{wrong}\n") fails Problem {
+    line: 3,
+    message: "Pinned must be yes, no or blank.",
+  }
+}
+
 test "it reads what Excel writes" {
   expect titles(read("\u{feff}first_line;theme;lines\r\nLo, he comes;Advent;30\r\n"))
     == "Lo, he comes"
@@ -138,11 +156,10 @@ test "other columns are ignored even if they share a heading" {
 }
 
 test "a column that's read can't be there twice" {
-  repeated = each("first line", "theme", "lines", "tune", "tune lines", "kind")
-  expect read("First line,Theme,Lines,Tune,Tune lines,Kind,{repeated}\n") fails csv.ParseError {
-    line: 1,
-    kind: :duplicate_column,
-  }
+  repeated = each("first line", "theme", "lines", "tune", "tune lines", "kind", "pinned")
+  expect read(
+    "First line,Theme,Lines,Tune,Tune lines,Kind,Pinned,{repeated}\n"
+  ) fails csv.ParseError { line: 1, kind: :duplicate_column }
 }
 
 test "a heading with a no-break space after it still counts" {

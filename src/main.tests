@@ -540,6 +540,42 @@ test "a list with a mistake isn't imported at all" {
   })
 }
 
+test "a list's pins are marked, and make no difference to the plan" {
+  with_book(() => {
+    list = "First line,Theme,Lines,Pinned\nA,Praise,50,Yes\nB,Praise,60,no\nC,Praise,30,\n"
+    write_file("list.csv", list.replace("no", "maybe"))
+    expect run_command("new --import list.csv").stderr
+      == "hymnal: can't import the list: line 3: Pinned must be yes, no or blank.\n"
+
+    write_file("list.csv", list)
+    program = start_hymnal("new --import list.csv")
+    expect screen(program).contains("*1 A") and screen(program).count("*") == 1
+    quit(program)
+
+    write_file("list.csv", "First line,Theme,Lines\nA,Praise,50\nB,Praise,60\nC,Praise,30\n")
+    quit(start_hymnal("plain --import list.csv"))
+    expect read_file("new/page-plan.txt") == (read_file("plain/page-plan.txt") else "no plan")
+  })
+}
+
+test "a book that was saved earlier has no pins, and keeps those that it's given" {
+  with_book(() => {
+    write_file(
+      book_path,
+      `{"setup": {"page_lines": 40, "first_page": 2}, "pieces": [`
+        + `{"kind": "hymn", "first_line": "A", "theme": "Praise", "lines": 50},`
+        + `{"kind": "reading", "title": "Psalm", "lines": 10}]}`,
+    )
+    program = start_hymnal()
+    expect not screen(program).contains("*")
+    program.type_text("*\x1b[B*")
+    quit(program)
+
+    again = start_hymnal()
+    expect screen(again).contains("*1 A") and screen(again).contains("*¶ Psalm")
+  })
+}
+
 test "two settings of a tune are both printed, in a new book and in one that's opened again" {
   with_book(() => {
     write_file(
