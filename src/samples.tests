@@ -53,6 +53,15 @@ pub fn sketched(sketches: [Sketch], setup: PageSetup = small_pages) -> Book {
   book_of(pieces, setup)
 }
 
+// With more pins than this, few orders would be left to choose from.
+pub type Pins = List<u8> where it.size <= 3
+
+pub fn with_pins(take book: Book, pins: [u8]) -> Book {
+  if book.pieces.is_empty() { return book }
+  for pin in pins { book.toggle_pin(pin % book.pieces.size) }
+  book
+}
+
 pub fn has_themes_together(book: Book) -> Bool {
   var runs = book.pieces.filter_map(piece => piece.theme())
   runs.dedup()
