@@ -1,10 +1,12 @@
 // The state of the interface, and what the user can do to it. It knows nothing of keys or files.
+import ./arranging
 import ./book { Book, Direction }
 import ./edition { Edition }
 import ./fields { Field }
 import ./form { Form }
 import ./gaps
-import ./layout { Placement }
+import ./layout { Layout, Placement }
+import ./search
 
 pub data Search { query: Text = "", selected: Size = 0 }
 
@@ -167,6 +169,31 @@ pub fn App.toggle_pin(edit self) {
   var book = copy @book()
   book.toggle_pin(@selected)
   @change_to(book, @selected)
+}
+
+pub fn App.arrange_section(edit self) {
+  if @current() is none { return }
+  (start, end) =
+    @book().section_at(@selected) else return @notice.add("This reading isn't in a section.")
+  @arrange(search.for_section(@book(), start, end), end)
+}
+
+pub fn App.arrange_book(edit self) {
+  if @current() is not none { @arrange(search.for_book(@book()), @book().pieces.size) }
+}
+
+// Takes the order if it's shorter. `end` is the position after the pieces that were arranged.
+fn App.arrange(edit self, order: [Size], end: Size) {
+  before = @edition
+  book = arranging.arranged(@book(), order) else panic("the search keeps to the rules")
+  if not arranging.is_shorter(Layout.of(book), before.layout, end) {
+    return @notice.add("No shorter order was found.")
+  }
+
+  @change_to(book, order.find(@selected) else panic("an order has every position"))
+  @notice = "Arranged. Pages: {before.pages.size} to {@edition.pages.size}. "
+    + "Wasted lines: {before.wasted_lines()} to {@edition.wasted_lines()}. "
+    + "Renumbered: {arranging.renumbered(@edition.layout, before.layout, order)}."
 }
 
 pub fn App.edit_selected(edit self) {

@@ -1,5 +1,6 @@
 import ./book { PageSetup }
 import ./form { Kind }
+import ./orders { endings, keeps_the_rules }
 import ./pieces { Piece }
 import ./samples { Sketch, SmallPage, sketched }
 
@@ -9,6 +10,7 @@ type Step =
   | move_section(Direction)
   | fill_gap
   | toggle_pin
+  | arrange(is_whole_book: Bool)
   | add(Sketch)
   | retitle
   | remove
@@ -63,6 +65,14 @@ fn App.take_step(edit self, step: Step, title: Str) {
           :reading(reading) => :reading(pieces.Reading { ..reading, pinned: not reading.pinned })
         }
       }
+    }
+    :arrange(is_whole_book) => {
+      before = copy @book()
+      if is_whole_book { @arrange_book() } else { @arrange_section() }
+      order: List<Size> = pieces_of(self).filter_map(piece => expected.find(piece))
+      expect keeps_the_rules(before, order) and @current()?.piece.value == chosen
+      if size > 0 { expect endings(@book(), size) <= endings(before, size) }
+      expected = order.map(at => expected[at])
     }
     :add(sketch) => {
       piece = sketch.piece(title)

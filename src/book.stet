@@ -196,6 +196,15 @@ pub fn Book.move_section(edit self, position: Size, direction: Direction) -> Siz
   }
 }
 
+// `order` lists the positions as they should now come. Returns none unless it has each just once,
+// and keeps the themes together.
+pub fn Book.reordered(self, order: [Size]) -> Book? {
+  if order.sorted() != List.filled_by<Size>(@pieces.size, at => at) { return none }
+  pieces = order.map(from => @pieces[from])
+  if split_theme(pieces) is not none { return none }
+  Book { setup: @setup, pieces }
+}
+
 fn swap_runs(edit pieces: List<Frozen<Piece>>, start: Size, middle: Size, end: Size) {
   require start <= middle <= end <= pieces.size
   proved require keeps_themes_together(pieces)
@@ -213,7 +222,7 @@ fn swap_runs(edit pieces: List<Frozen<Piece>>, start: Size, middle: Size, end: S
 
 // A section runs from its first hymn to the next section's, so a reading goes with the hymn before
 // it. Readings at the very front of the book are in no section.
-fn Book.section_at(self, position: Size) -> (Size, Size)? {
+pub fn Book.section_at(self, position: Size) -> (Size, Size)? {
   require position < @pieces.size
   claim if result is some((start, end)) {
     start <= position < end <= @pieces.size

@@ -10,7 +10,8 @@ const keys: [(Str, Str)] = [
   ("g", "go to the next gap"),
   ("f", "move this into the next gap that it fits"),
   ("[ ]", "move this whole section earlier or later"),
-  ("*", "pin or unpin. Arranging leaves a pin where it is"),
+  ("o, O", "arrange this section, or all, to end earlier"),
+  ("*", "pin or unpin. o and O keep a pinned hymn's number"),
   ("i or /", "see the index of first lines, and find a hymn"),
   ("a, r", "add a hymn, or a reading"),
   ("e or Enter", "edit"),
@@ -20,6 +21,7 @@ const keys: [(Str, Str)] = [
   ("q", "quit. Changes are saved as you go"),
 ]
 
+// At 24 rows, a taller dialog would cover the warning that's under the summary.
 pub fn show(edit app: App) {
   if app.screen is not :help { return }
   ui.dialog("help", "Keys", width: :fixed(66), () => {
@@ -30,7 +32,6 @@ pub fn show(edit app: App) {
       })
     }
 
-    ui.separator()
     ui.label("░ wasted   ¶ reading   ♪ shares a tune   ! crosses a turn")
     ui.label("The numbers, plan and index are in the folder's page-plan.txt.")
     ui.label("Esc closes this.", style: ui.theme().muted)

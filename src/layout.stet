@@ -256,6 +256,14 @@ pub fn Layout.gap_before(self, position: Size) -> Size {
   if @placements[position].start == free { 0 } else { spread_lines(@book.setup) - free.line }
 }
 
+// Where the first `count` pieces end, in lines from the top of page 0.
+pub fn Layout.ending(self, count: Size) -> Int {
+  require count <= @placements.size
+
+  free = first_free_spot(@placements[..count], @book.setup)
+  free.spread * spread_lines(@book.setup) + free.line
+}
+
 // The height that a piece would have if it were put at this position, where it may share a tune.
 pub fn Layout.lines_at(self, position: Size, piece: Piece) -> Size {
   require position <= @placements.size

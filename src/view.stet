@@ -85,6 +85,8 @@ fn browsing_keys(edit app: App) {
   if ui.is_pressed(:char('[')) { app.move_section(:earlier) }
   if ui.is_pressed(:char(']')) { app.move_section(:later) }
   if ui.is_pressed(:char('*')) { app.toggle_pin() }
+  if ui.is_pressed(:char('o')) { app.arrange_section() }
+  if ui.is_pressed(:char('O')) { app.arrange_book() }
   if ui.is_pressed(:char('a'), help: "add") {
     app.screen = :form(Form.adding(:hymn, app.book(), app.selected))
   }

@@ -1,6 +1,7 @@
 // A Session runs the view with no terminal.
-import ./book { Book }
-import ./samples { book_of, has_themes_together, hymn, reading, titles }
+import ./book { Book, PageSetup }
+import ./pieces { Piece }
+import ./samples { book_of, has_themes_together, hymn, pinned, reading, titles }
 
 const up = "\x1b[A"
 const down = "\x1b[B"
@@ -187,8 +188,111 @@ test "a pin stays with its piece through edits and moves, and a new piece has no
 test "the keys for pins and arranging do nothing in an empty book" {
   var desk = Desk.new(Book.new())
   before = copy desk.rows
-  desk.press("*")
+  desk.press(each("*", "o", "O"))
   expect desk.rows == before
+}
+
+const slane_16 = Tune { name: "Slane", lines: 16 }
+const not_found = "No shorter order was found."
+
+fn on_full_pages(pieces: [Piece], keys: Str, first_page: book.FirstPage = 2) -> Desk {
+  var desk = Desk.new(book_of(pieces, PageSetup { page_lines: 40, first_page }))
+  desk.press(keys)
+  desk
+}
+
+test "o arranges a section as one step of undo, and the same piece stays selected" {
+  var desk = on_full_pages([hymn("A", 50), hymn("B", 60), hymn("C", 30)], "{down}o")
+  expect desk.order() == "A C B" and desk.app.current()?.piece.title() == "B"
+  expect desk.rows.has("Arranged. Pages: 5 to 4. Wasted lines: 50 to 0. Renumbered: 2.")
+  desk.press("o")
+  expect desk.rows.has(not_found)
+  desk.press("u")
+  expect desk.order() == "A B C" and desk.app.current()?.piece.title() == "B"
+  desk.press("U")
+  expect desk.order() == "A C B"
+}
+
+test "if nothing shorter is found, what was undone can still be redone" {
+  desk = on_full_pages([hymn("A", 50), hymn("B", 30)], "*u{each("o", "O")}U")
+  expect desk.shows("*1 A") and desk.order() == "A B"
+}
+
+test "a pinned hymn keeps its number, but can still be edited and carried" {
+  pieces = [hymn("A", 50), hymn("B", 60), hymn("C", 30), hymn("D", 20)]
+  (first, second) = (on_full_pages(pieces, "*o"), on_full_pages(pieces, "{down}*o"))
+  expect first.order() == "A C B D" and first.shows("4 hymns, 4 pages")
+  expect second.order() == "D B C A" and second.shows("4 hymns, 4 pages")
+
+  var both = on_full_pages(pieces, "*{down}*o")
+  expect both.order() == "A B D C" and both.shows("5 pages, 30 lines wasted")
+  both.press("e!\r {down} ")
+  expect both.order() == "A D B! C" and both.shows("*1 A") and both.shows("*3 B!")
+}
+
+test "a shared tune is a saving, though the waste is the same" {
+  desk = on_full_pages(
+    [
+      pinned(hymn("A", 40)),
+      hymn("B", 40, tune: slane_16),
+      hymn("C", 40),
+      hymn("D", 40, tune: slane_16),
+    ],
+    "o",
+  )
+  expect desk.order() == "A C B D" and desk.shows("4 D Praise ♪3 Slane 24 5")
+  expect desk.rows.has("Arranged. Pages: 4 to 4. Wasted lines: 0 to 0. Renumbered: 2.")
+}
+
+test "a reading is arranged too, unless it's pinned, at the front or would begin its section" {
+  pieces = [reading("Preface", 10), pinned(hymn("A", 60)), hymn("B", 50), reading("Psalm", 10)]
+  expect on_full_pages(pieces, "o").rows.has("This reading isn't in a section.")
+  desk = on_full_pages(pieces, each("{down}o", "O"))
+  expect desk.order() == "Preface A Psalm B"
+  expect desk.rows.has("Arranged. Pages: 4 to 4. Wasted lines: 10 to 0. Renumbered: 0.")
+  expect on_full_pages(pieces, "{end}*{up}{up}o").rows.has(not_found)
+  expect on_full_pages([hymn("A", 60), reading("Psalm", 10)], "o", first_page: 1).rows
+    .has(not_found)
+  expect on_full_pages([reading("Preface", 10)], "O").rows.has(not_found)
+}
+
+test "less waste isn't shorter if the next section would lose its tune" {
+  desk = on_full_pages(
+    [
+      pinned(hymn("A", 50)),
+      hymn("B", 20),
+      hymn("C", 30, tune: slane_16),
+      hymn("D", 50, "Trust", slane_16),
+    ],
+    each("o", "O"),
+  )
+  expect desk.rows.has(not_found) and desk.order() == "A B C D"
+}
+
+test "o counts a section that ends earlier, and O arranges every section" {
+  var desk = on_full_pages(
+    [
+      pinned(hymn("A", 50)),
+      hymn("B", 60),
+      hymn("C", 30),
+      pinned(hymn("D", 45, "Trust")),
+      hymn("E", 70, "Trust"),
+      hymn("F", 35, "Trust"),
+    ],
+    "o",
+  )
+  expect desk.order() == "A C B D E F"
+  expect desk.rows.has("Arranged. Pages: 9 to 9. Wasted lines: 65 to 65. Renumbered: 2.")
+  desk.press("uO")
+  expect desk.order() == "A C B D F E"
+  expect desk.rows.has("Arranged. Pages: 9 to 8. Wasted lines: 65 to 20. Renumbered: 4.")
+  desk.press("u")
+  expect desk.order() == "A B C D E F"
+}
+
+test "nothing is arranged while a piece is carried" {
+  desk = on_full_pages([hymn("A", 50), hymn("B", 60), hymn("C", 30)], " {each("o", "O")}")
+  expect desk.order() == "A B C" and desk.shows("Move it with the arrows.")
 }
 
 test "the index is in alphabetical order, and follows a move" {
@@ -306,6 +410,9 @@ test "the status line keeps its row when it has nothing to say" {
 
 test "? lists the keys, which do nothing until it's closed" {
   expect after("?").shows("move this whole section")
+  expect after("?").shows("o, O arrange this section, or all, to end earlier")
+  expect after("?").shows("* pin or unpin. o and O keep a pinned hymn's number")
+  expect after("?").shows("Esc closes this.")
   expect after("?D]").app.book() == sample() and after("?{escape}").app.screen is :order
 }
 
