@@ -1,4 +1,5 @@
 // Looks for a shorter order. An order lists the book's positions as they should now come.
+import ./annealing
 import ./book { Book }
 import ./typesetter { Block, Mark, Typesetter, blocks_of }
 
@@ -19,13 +20,20 @@ pub fn for_book(book: Book) -> List<Size> {
   size = book.pieces.size
   start =
     book.pieces.find_where(piece => piece is :hymn(_)) else return List.filled_by(size, at => at)
-  for_section(book, start, size)
+  if size - start <= few_pieces { return for_section(book, start, size) }
+  List.filled_by(size, at => at)
 }
 
-// The typesetter has reached the start of the run.
+// The typesetter has reached the start of the run, which is one section unless its pieces are few.
 fn best_order(typesetter: Typesetter, run: [Block], following: [Block]) -> List<Block> {
-  var contest = Contest.new(typesetter, run, following), order = List<Block>()
-  if run.size <= few_pieces { try_every_order(edit contest, run, edit order) }
+  var contest = Contest.new(typesetter, run, following)
+  if run.size <= few_pieces {
+    var order = List<Block>()
+    try_every_order(edit contest, run, edit order)
+  } else {
+    annealing.search(typesetter, run, run.size + following.size, order => contest.enter(order))
+  }
+
   contest.best
 }
 

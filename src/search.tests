@@ -2,7 +2,8 @@ import ./book { PageSetup }
 import ./orders {
   endings, every_order, in_order, keeps_the_rules, own_order, renumbered_by, sections,
 }
-import ./samples { Pins, Sketch, SmallPage, sketched, with_pins }
+import ./pieces { Tune }
+import ./samples { Pins, Sketch, SmallPage, book_of, hymn, pinned, reading, sketched, with_pins }
 
 // Holds the order against every other that changes the positions from `start` up to `end`.
 fn expect_shortest(book: Book, start: Size, end: Size, found: [Size]) {
@@ -57,4 +58,36 @@ test "seven pieces in one section are still few enough" {
   expect for_book(book) != own_order(book)
   expect_shortest(book, 0, 7, for_book(book))
   expect_shortest(book, 0, 7, for_section(book, 0, 7))
+}
+
+fn arranged_section(book: Book, end: Size) -> Book {
+  order = for_section(book, 0, end)
+  expect keeps_the_rules(book, order)
+  in_order(book, order)
+}
+
+test "in a long section, pieces from its far end fill the gaps" {
+  tall = List.filled_by(12, at => hymn("x", 11 + at % 6))
+  short = List.filled_by(12, at => hymn("y", 4 + at % 6))
+  expect endings(arranged_section(book_of(tall + short), 24), 24)[0] == (25, 10)
+}
+
+test "readings pass pinned hymns to fill the gaps" {
+  book = book_of(List.filled(6, pinned(hymn("x", 15))) + List.filled(6, reading("r", 5)))
+  expect endings(arranged_section(book, 12), 12)[0] == (13, 10)
+}
+
+test "in a long section, hymns are put with those that share their tunes" {
+  book = book_of(List.filled_by(12, at => hymn("x", 13, tune: Tune { name: "{at % 6}", lines: 6 })))
+  expect endings(arranged_section(book, 12), 12)[0] == (13, 10)
+}
+
+test "a long section doesn't end earlier at the cost of the next one's tune" {
+  slane = Tune { name: "Slane", lines: 16 }
+  front = List.filled(6, pinned(hymn("x", 80))) + [pinned(hymn("A", 50))]
+  book = book_of(
+    front + [hymn("B", 20), hymn("C", 30, tune: slane), hymn("D", 50, "Trust", slane)],
+    PageSetup { page_lines: 40, first_page: 2 },
+  )
+  expect for_section(book, 0, 9) == own_order(book) and for_book(book) == own_order(book)
 }
