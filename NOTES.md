@@ -37,7 +37,7 @@ None.
 - In arranging, a pinned reading keeps the same count of hymns before it, and pinned pieces keep their order among themselves.
 - An order is shorter if the book ends earlier, by page and then by line. For o, it's also shorter if the book ends at the same place and the section ends earlier.
 - For o on a section of up to seven pieces, or O on a book of up to seven, the order is the shortest, and of those it renumbers the fewest hymns. With more pieces it may be neither, and pressing the key again may find a shorter one. The same book and key give the same order on any machine.
-- O leaves a section as it was if its new order wouldn't help the book to end earlier.
+- O ends by going through the sections once, and putting back each one whose new order doesn't help the book to end earlier.
 - A shorter order is one step of undo, keeps the same piece selected, and is reported for the whole book, as in "Arranged. Pages: 5 to 4. Wasted lines: 50 to 0. Renumbered: 2." Otherwise it says "No shorter order was found.", and undo and redo are left as they were.
 - o and O take under 2 seconds on 650 hymns, and under 15 on 5,000. They and * do nothing in an empty book, or while a piece is being carried.
 - An import puts sections in the order that their themes first appear. It's refused whole if a row is wrong or short, if a line ends in CR alone, if a column that's read is there twice, or if the folder's book has anything in it.

@@ -6,6 +6,10 @@ import ./typesetter { Block, Mark, Typesetter, blocks_of }
 // Every order of this many pieces is tried.
 const few_pieces = 7
 
+// How far past a section to look when the whole book is arranged. A shared tune matters only until
+// the next turn, and setting the rest of the book for each order of each section would be too slow.
+const pieces_ahead = 16
+
 // Returns the book's own order if it finds none that's shorter.
 pub fn for_section(book: Book, start: Size, end: Size) -> List<Size> {
   require start < end <= book.pieces.size
@@ -16,12 +20,47 @@ pub fn for_section(book: Book, start: Size, end: Size) -> List<Size> {
   (blocks[..start] + best + blocks[end..]).map(block => block.position)
 }
 
+// A section that ends earlier leaves more room for the rest, so a long book is taken a section at a
+// time. That isn't sure to make it shorter, because of the tunes that neighbors may share.
 pub fn for_book(book: Book) -> List<Size> {
-  size = book.pieces.size
-  start =
-    book.pieces.find_where(piece => piece is :hymn(_)) else return List.filled_by(size, at => at)
-  if size - start <= few_pieces { return for_section(book, start, size) }
-  List.filled_by(size, at => at)
+  own = blocks_of(book)
+  front = own.count(block => block.section is none)
+  if 0 < own.size - front <= few_pieces { return for_section(book, front, own.size) }
+
+  var blocks = copy own[..front], typesetter = Typesetter.new(book)
+  _ = typesetter.set_all(blocks)
+  for section in own[front..].chunks_by(block => block.section) {
+    following = own[blocks.size + section.size..].first_items(pieces_ahead)
+    best = best_order(typesetter, section, following)
+    _ = typesetter.set_all(best)
+    blocks.append(best)
+  }
+
+  without_needless_changes(Typesetter.new(book), blocks, own).map(block => block.position)
+}
+
+// Gives each section its own order back, unless that would make the book end later. The typesetter
+// is at the start of the book.
+fn without_needless_changes(
+  take typesetter: Typesetter,
+  changed: [Block],
+  own: [Block],
+) -> List<Block> {
+  var kept = List<Block>()
+  for section in own.chunks_by(block => block.section) {
+    (start, end) = (kept.size, kept.size + section.size)
+    (proposed, rest) = (changed[start..end], changed[end..])
+    is_needed = proposed != section
+      and length_of(copy typesetter, proposed, rest) < length_of(copy typesetter, section, rest)
+    kept.extend(if is_needed { proposed } else { section })
+    _ = typesetter.set_all(kept[start..])
+  }
+
+  kept
+}
+
+fn length_of(take typesetter: Typesetter, section: [Block], rest: [Block]) -> Int {
+  typesetter.set_all(section) + typesetter.set_all(rest)
 }
 
 // The typesetter has reached the start of the run, which is one section unless its pieces are few.

@@ -91,3 +91,30 @@ test "a long section doesn't end earlier at the cost of the next one's tune" {
   )
   expect for_section(book, 0, 9) == own_order(book) and for_book(book) == own_order(book)
 }
+
+type ManySketches = List<Sketch> where it.size <= 24
+
+test "a longer book keeps the rules, and ends no later" (
+  first: Sketch,
+  rest: ManySketches,
+  pins: Pins,
+  page_lines: SmallPage,
+  first_page: book.FirstPage,
+) {
+  book = with_pins(sketched([first] + rest, PageSetup { page_lines, first_page }), pins)
+  (order, size) = (for_book(book), book.pieces.size)
+  expect keeps_the_rules(book, order)
+  expect endings(in_order(book, order), size) <= endings(book, size)
+}
+
+// The first section could end earlier, but the tall hymn after it would still start on page 6.
+test "a section is left as it was if the book would end no earlier" {
+  book = book_of(
+    [12, 7, 8].map(lines => hymn("a", lines, "Advent"))
+      + [hymn("e", 20, "Easter")]
+      + [12, 15, 8].map(lines => hymn("h", lines, "Harvest"))
+      + [hymn("l", 5, "Lent")]
+  )
+  expect for_section(book, 0, 3) != own_order(book)
+  expect for_book(book) == [0, 1, 2, 3, 4, 6, 5, 7]
+}
