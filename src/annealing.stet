@@ -6,14 +6,11 @@
 import random
 import ./typesetter { Block, Mark, Room, Typesetter }
 
-// A unit of work is about what it takes to set one piece. These were chosen by trial. Four times
-// the work saves about 1% more of a book's pages.
-const work_per_piece = 40_000
+// A unit of work is about what it takes to set one piece. These were chosen by trial. Several
+// times the work saves only a percent or two more of the pages.
+const work_per_piece = 45_000
 const work_per_draw = 4
-const pieces_shifted_per_unit = 4
-
-// The first allowance is the cost of a whole spread, divided by this.
-const allowance_divisor = 30
+const pieces_passed_per_unit = 3
 
 // A swap exchanges two pieces. A move takes one to another place, and shifts those between.
 type Kind = swap | move
@@ -35,10 +32,13 @@ type Draft {
 pub fn search(typesetter: Typesetter, section: [Block], work_per_find: Size, found: fn([Block])) {
   var draft = Draft.new(typesetter, section), rng = random.new(1), shortest = draft.length
   budget = work_per_piece * section.size
-  first_allowance = typesetter.spread_lines.pow(2) / allowance_divisor
+
+  // A short section can be shaken hard. A long one would have no time to settle.
+  first_allowance = typesetter.spread_lines.pow(2) / section.size.isqrt()
   while draft.work < budget {
-    allowance = first_allowance * (budget - draft.work) / budget
-    (kind, from, to) = draw_change(edit rng, section.size)
+    percent_left = 100 * (budget - draft.work) / budget
+    allowance = first_allowance * percent_left.pow(2) / 100.pow(2)
+    (kind, from, to) = draft.draw_change(edit rng)
     draft.work += work_per_draw
     if not draft.may_change(kind, from, to) { continue }
 
@@ -54,14 +54,6 @@ pub fn search(typesetter: Typesetter, section: [Block], work_per_find: Size, fou
   }
 }
 
-// The two places are usually near each other, but may be any distance apart.
-fn draw_change(edit rng: random.Rng, size: Size) -> (Kind, Size, Size) {
-  kind: Kind = if rng.below(3) == 0 { :move } else { :swap }
-  from = rng.below(size)
-  reach = 2 << rng.below(u64(size).bit_width())
-  (kind, from, rng.between(max(from - reach, 0), min(from + reach, size - 1)))
-}
-
 fn Draft.new(take typesetter: Typesetter, section: [Block]) -> Draft {
   start = typesetter.mark(section)
   var draft = Draft { typesetter, start, slots: section.map(block => Slot { block }) }
@@ -73,6 +65,17 @@ fn Draft.new(take typesetter: Typesetter, section: [Block]) -> Draft {
 // than several small ones, since a piece may fit into it, or its spread may be emptied.
 fn Draft.cost(self) -> Int { @length * @typesetter.spread_lines - @squared_gaps }
 
+// The two places are usually near each other, but may be any distance apart. A long move is slow,
+// so a hymn seldom makes one. A reading has no other way to get in among distant hymns.
+fn Draft.draw_change(self, edit rng: random.Rng) -> (Kind, Size, Size) {
+  from = rng.below(@slots.size)
+  scale = rng.below(u64(@slots.size).bit_width())
+  reach = 2 << scale
+  to = rng.between(max(from - reach, 0), min(from + reach, @slots.size - 1))
+  swaps_per_move = if @slots[from].block.is_hymn { 1 + scale * scale / 4 } else { 1 }
+  (if rng.below(swaps_per_move + 1) == 0 { :move } else { :swap }, from, to)
+}
+
 // The section must still begin with a hymn, and each pin must have as many hymns before it.
 fn Draft.may_change(edit self, kind: Kind, from: Size, to: Size) -> Bool {
   (block, other) = (@slots[from].block, @slots[to].block)
@@ -81,10 +84,13 @@ fn Draft.may_change(edit self, kind: Kind, from: Size, to: Size) -> Bool {
     return not other.is_pinned and other.is_hymn == block.is_hymn
   }
 
-  @work += (to - from).abs() / pieces_shifted_per_unit
   if not block.is_hymn { return to > 0 }
-  (from > 0 or @slots[1].block.is_hymn)
-    and not @slots[min(from, to)..max(from, to) + 1].any(slot => slot.block.is_pinned)
+  if from == 0 and not @slots[1].block.is_hymn { return false }
+
+  passed = @slots[min(from, to)..max(from, to) + 1]
+  pin = passed.find_where(slot => slot.block.is_pinned)
+  @work += (pin else passed.size) / pieces_passed_per_unit
+  pin is none
 }
 
 fn Draft.change(edit self, kind: Kind, from: Size, to: Size) {
@@ -94,6 +100,7 @@ fn Draft.change(edit self, kind: Kind, from: Size, to: Size) {
     :move => @slots[to..from + 1].rotate_right(1)
   }
 
+  if kind is :move { @work += (to - from).abs() / pieces_passed_per_unit }
   @set_again(min(from, to))
   @set_again(max(from, to))
 }

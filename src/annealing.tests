@@ -17,7 +17,7 @@ test "any changes that are allowed keep the rules, and the layout is as if it we
     _ = typesetter.set_all(blocks[..start])
     var draft = Draft.new(typesetter, blocks[start..end])
     for _ in 0..30 {
-      (kind, from, to) = draw_change(edit rng, end - start)
+      (kind, from, to) = draft.draw_change(edit rng)
       if not draft.may_change(kind, from, to) { continue }
       before = copy draft.slots
       draft.change(kind, from, to)

@@ -1,3 +1,4 @@
+import random
 import ./book { PageSetup }
 import ./orders {
   endings, every_order, in_order, keeps_the_rules, own_order, renumbered_by, sections,
@@ -117,4 +118,17 @@ test "a section is left as it was if the book would end no earlier" {
   )
   expect for_section(book, 0, 3) != own_order(book)
   expect for_book(book) == [0, 1, 2, 3, 4, 6, 5, 7]
+}
+
+test "a section of eight pieces, which is only searched, gets the shortest order here too" {
+  var rng = random.new(each(1..=3))
+  book = book_of(List.filled_by(8, _ => hymn("x", rng.between(4, 15), tune: Tune {
+    name: "{rng.below(5)}",
+    lines: 3,
+  })))
+
+  var contest = Contest.new(Typesetter.new(book), blocks_of(book), []), order = List<Block>()
+  try_every_order(edit contest, blocks_of(book), edit order)
+  shortest = in_order(book, contest.best.map(block => block.position))
+  expect endings(arranged_section(book, 8), 8) == endings(shortest, 8)
 }
