@@ -1,8 +1,10 @@
 #!/usr/bin/env python3
 """Imports a book several times the size of any real hymnal into the built program, rearranges it on
-a terminal, and checks the spec's three rules against nothing but the list and the printed plan."""
+a terminal, and checks the spec's three rules against nothing but the list and the printed plan.
+Then it has the program arrange large books, and checks the pins, the sections and the time."""
 import csv
 import fcntl
+import filecmp
 import os
 import pty
 import random
@@ -57,7 +59,7 @@ def run(arguments, keys):
             os.write(terminal, keys.encode())
             keys = ""
     assert os.waitpid(child, 0)[1] == 0 and b"panic" not in shown, shown[-500:]
-    with open("big/page-plan.txt", encoding="utf-8") as file:
+    with open(f"{arguments[0]}/page-plan.txt", encoding="utf-8") as file:
         return file.read()
 
 
@@ -73,7 +75,7 @@ def check(document, hymns):
             hymn["pages"].append(page)
             hymn["lines"] += int(match[2] or match[1]) - int(match[1]) + 1
 
-    assert list(found) == list(range(1, HYMNS + 1))
+    assert list(found) == list(range(1, len(hymns) + 1))
     assert {hymn["first_line"] for hymn in found.values()} == set(hymns)
     shared = 0
     for hymn in found.values():
@@ -93,6 +95,49 @@ def check(document, hymns):
     assert re.findall(r"(Sing, \w+) +(\d+) +(\d+)", index) == sorted(expected)
 
 
+def pages(document):
+    return int(re.search(r"([\d,]+) pages", document)[1].replace(",", ""))
+
+
+def numbers(document):
+    """Returns each section's theme, with its hymns' numbers by their first lines."""
+    sections = document.split("HYMN NUMBERS")[1].split("PAGE PLAN")[0].strip().split("\n\n")
+    return [
+        (text.split("\n")[0], {line: n for n, line in re.findall(r"(\d+)  (Sing, \w+)", text)})
+        for text in sections]
+
+
+def arrange(folder, key, seconds, pinned=()):
+    """Returns the plan after the key. It counts processor time, as the machine may be busy."""
+    before, start = run([folder], "q"), sum(os.times()[2:4])
+    after = run([folder], key + "q")
+    assert sum(os.times()[2:4]) - start < seconds
+    assert pages(after) < pages(before)
+
+    was, now = numbers(before), numbers(after)
+    assert all(hymns for _, hymns in was)
+    assert [(theme, set(hymns)) for theme, hymns in was] == [
+        (theme, set(hymns)) for theme, hymns in now]
+    was, now = [{line: n for _, hymns in book for line, n in hymns.items()} for book in (was, now)]
+    assert all(now[line] == was[line] for line in pinned)
+    return after
+
+
+def import_cubes(folder, count, section_size, tunes):
+    """Imports hymns whose heights come from cubes, with every 25th pinned. Returns the plan, each
+    hymn's height and setting, and the first lines of the pinned ones."""
+    hymns = {
+        f"Sing, a{n:04}": (22 + n**3 % 29, (f"Tune {n % tunes}", 10)) for n in range(1, count + 1)}
+    pinned = list(hymns)[::25]
+    with open("list.csv", "w", newline="") as file:
+        rows = csv.writer(file)
+        rows.writerow(["First line", "Theme", "Lines", "Tune", "Tune lines", "Pinned"])
+        for at, (line, (lines, tune)) in enumerate(hymns.items()):
+            pin = "yes" if line in pinned else ""
+            rows.writerow([line, f"Theme {at // section_size}", lines, *tune, pin])
+    return run([folder, "--import", "list.csv"], "q"), hymns, pinned
+
+
 hymns = write_list()
 imported = run(["big", "--import", "list.csv"], "q")
 check(imported, hymns)
@@ -100,3 +145,19 @@ rearranged = run(["big"], f" {DOWN * 10}{RIGHT} ]]g{END}f {UP * 5} ia25\rfuUq")
 assert rearranged != imported
 check(rearranged, hymns)
 assert run(["big"], "q") == rearranged
+check(arrange("big", "O", 15), hymns)
+
+for folder in ["ours", "theirs"]:
+    imported, hymns, pinned = import_cubes(folder, 650, 25, tunes=18)
+    assert imported.startswith("650 hymns, 808 pages, 8,919 lines wasted")
+    arranged = arrange(folder, "O", 2, pinned)
+    assert pages(arranged) <= 605
+    check(arranged, hymns)
+assert filecmp.cmp("ours/book.json", "theirs/book.json", shallow=False)
+
+# One section is the most to search, and sections of seven have the most orders to try.
+for count, section_size, key, seconds in [(650, 650, "o", 2), (HYMNS, HYMNS, "o", 15),
+                                          (HYMNS, 7, "O", 15)]:
+    folder = f"cubes-{count}-{section_size}"
+    _, hymns, pinned = import_cubes(folder, count, section_size, tunes=5)
+    check(arrange(folder, key, seconds, pinned), hymns)
