@@ -26,7 +26,7 @@ None.
 - Readings are kept from crossing a turn too. They have no number and no theme, and aren't in the index.
 - The space after the last piece isn't waste.
 - Two hymns share a tune only if its name and its Tune lines are both the same. Of those on a spread, the first prints it, even if they're on the same page.
-- The status line names all of a tune's other hymns, and adds the height of any setting that differs from the selected hymn's. It wraps onto three rows at most.
+- The status line names all of a tune's other hymns, and adds the height of any setting that differs from the selected hymn's. It wraps onto three rows at most, and so does a message there.
 - A blank Tune lines takes the height of the tune's first use, not counting the hymn that's being edited.
 - A theme or a tune that's typed or imported takes the spelling that the book already has. Matching ignores case, extra spaces, full stops and apostrophes (' ‘ ’ ʼ). Accents and other signs tell names apart, and so does a missing space, as in "St.Anne".
 - A saved book that spells one name in two ways has two names. There, a name that's typed exactly as one of them keeps that spelling, and any other match takes the first in the running order. The hymn that's being edited counts for both. If no other hymn has a matching name, it's spelled as it's typed.
@@ -44,7 +44,7 @@ None.
 - A list's Pinned column holds yes, no or blank, in any case. Anything else makes the row wrong.
 - An imported reading whose Theme matches that of any hymn in the list is grouped with that theme's hymns, in the list's order. Its row counts for the order of sections, but not for the theme's spelling. Any other reading goes after the last section so far.
 - The index goes word by word, ignores case, accents, punctuation and invisible characters, and counts "A" and "The". Letters such as ø and æ come after z. Only a space or a dash parts two words.
-- A range of five-digit pages is cut short on the screen, but not in the plan.
+- A range of five-digit pages is cut short on the screen, but not in the plan. So is a pinned hymn's five-digit number.
 - A blank first page is a gap, which g finds at the first piece. A hymn fits a gap if its words do and its setting is on that spread.
 - No key waits for its save. Changes are saved twice a second, before Ctrl-Z suspends the program, and at exit. Quitting leaves a piece that's being carried where it is. Undo doesn't outlast the run.
 - If the last save fails, the book is printed so that it can be kept, and the exit code is 1.

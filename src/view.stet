@@ -21,7 +21,7 @@ const order_columns = [
 ]
 
 // A tune may have hundreds of hymns, and naming them mustn't crowd out the running order.
-const advice_rows = 3
+const status_rows = 3
 
 // This runs several times for each key, so it changes the state only inside a handler.
 pub fn show(edit app: App) {
@@ -111,7 +111,7 @@ fn carrying_keys(edit app: App) {
 }
 
 fn status_line(app: App) {
-  if not app.notice.is_empty() { return ui.label(app.notice, style: Style { color: :yellow }) }
+  if not app.notice.is_empty() { return wrapped_status(app.notice, :yellow) }
   extra = app.extra_waste() else return advice(app)
   lines = extra.abs().with_noun("line", "lines")
   (effect, color) = match extra.sign() {
@@ -147,8 +147,12 @@ fn advice(app: App) {
     text.add("{tune.name} is also the tune of {partners.join(", ")}.")
   }
 
-  // With their heights, even a few hymns can be too many for one row.
-  ui.column(height: :at_most(advice_rows), () => ui.text(text, style: Style { color: :green }))
+  wrapped_status(text, :green)
+}
+
+// One row may be too short for a tune's hymns and their heights, or for a large book's figures.
+fn wrapped_status(text: Str, color: tui.Color) {
+  ui.column(height: :at_most(status_rows), () => ui.text(text, style: Style { color }))
 }
 
 // Returns a hymn's number, with the height of its tune if that's another setting.

@@ -213,6 +213,13 @@ test "o arranges a section as one step of undo, and the same piece stays selecte
   expect desk.order() == "A C B"
 }
 
+test "the figures wrap if there's no room for them on one row" {
+  var desk = on_full_pages([hymn("A", 50), hymn("B", 60), hymn("C", 30)], "")
+  desk.session.resize((50, 24))
+  desk.press("o")
+  expect desk.rows_from("Arranged. Pages: 5 to 4. Wasted lines: 50 to 0.", 2)[1] == "Renumbered: 2."
+}
+
 test "if nothing shorter is found, what was undone can still be redone" {
   desk = on_full_pages([hymn("A", 50), hymn("B", 30)], "*u{each("o", "O")}U")
   expect desk.shows("*1 A") and desk.order() == "A B"
