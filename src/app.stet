@@ -5,7 +5,7 @@ import ./edition { Edition }
 import ./fields { Field }
 import ./form { Form }
 import ./gaps
-import ./layout { Layout, Placement }
+import ./layout { Layout, Placement, end_of_all }
 import ./search
 
 pub data Search { query: Text = "", selected: Size = 0 }
@@ -171,7 +171,16 @@ pub fn App.toggle_pin(edit self) {
   @change_to(book, @selected)
 }
 
+// The book ends no later, and is the same but for an order that keeps the sections and the pins.
+spec fn is_arranged(after: Layout, before: Layout) -> Bool {
+  end_of_all(after.placements, after.book.setup) <= end_of_all(before.placements, before.book.setup)
+    and (after.book == before.book
+      or any order: [Size] { arranging.is_arranged_by(after.book, before.book, order) })
+}
+
 pub fn App.arrange_section(edit self) {
+  claim is_arranged(@edition.layout, (old @edition).layout)
+
   if @current() is none { return }
   (start, end) =
     @book().section_at(@selected) else return @notice.add("This reading isn't in a section.")
@@ -179,11 +188,15 @@ pub fn App.arrange_section(edit self) {
 }
 
 pub fn App.arrange_book(edit self) {
+  claim is_arranged(@edition.layout, (old @edition).layout)
+
   if @current() is not none { @arrange(search.for_book(@book()), @book().pieces.size) }
 }
 
 // Takes the order if it's shorter. `end` is the position after the pieces that were arranged.
 fn App.arrange(edit self, order: [Size], end: Size) {
+  claim is_arranged(@edition.layout, (old @edition).layout)
+
   before = @edition
   book = arranging.arranged(@book(), order) else panic("the search keeps to the rules")
   if not arranging.is_shorter(Layout.of(book), before.layout, end) {

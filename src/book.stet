@@ -119,6 +119,7 @@ pub fn Book.remove(edit self, position: Size) {
 
 pub fn Book.toggle_pin(edit self, position: Size) {
   require position < @pieces.size
+  claim @setup == old @setup and @pieces.without(position) == (old @pieces).without(position)
 
   piece = @pieces[position]
   @pieces[position] = Frozen.of(piece.with_pin(not piece.is_pinned()))
@@ -199,10 +200,27 @@ pub fn Book.move_section(edit self, position: Size, direction: Direction) -> Siz
 // `order` lists the positions as they should now come. Returns none unless it has each just once,
 // and keeps the themes together.
 pub fn Book.reordered(self, order: [Size]) -> Book? {
-  if order.sorted() != List.filled_by<Size>(@pieces.size, at => at) { return none }
+  claim if result is some(book) { is_in_order(book, self, order) }
+  claim if result is some(book) { is_permutation(book.pieces, @pieces) }
+
+  positions = List.filled_by<Size>(@pieces.size, at => at)
+  if order.sorted() != positions { return none }
   pieces = order.map(from => @pieces[from])
+  proof picking(@pieces, order, positions, pieces)
   if split_theme(pieces) is not none { return none }
   Book { setup: @setup, pieces }
+}
+
+// The order has each position once, and gives the position that each piece came from.
+pub spec fn is_in_order(after: Book, before: Book, order: [Size]) -> Bool {
+  size = before.pieces.size
+  after.setup == before.setup
+    and after.pieces.size == size
+    and order.size == size
+    and (every from in 0..size {
+      any at in 0..size { order[at] == from }
+    })
+    and every at, from in order { from < size and after.pieces[at] == before.pieces[from] }
 }
 
 fn swap_runs(edit pieces: List<Frozen<Piece>>, start: Size, middle: Size, end: Size) {

@@ -65,7 +65,7 @@ pub type Layout { pub readonly book: Book, pub readonly placements: List<Placeme
     )
   }
 
-spec fn hymn_count(pieces: [Frozen<Piece>]) -> Int { pieces.count(piece => piece is :hymn(_)) }
+pub spec fn hymn_count(pieces: [Frozen<Piece>]) -> Int { pieces.count(piece => piece is :hymn(_)) }
 
 spec fn is_whole(placed: Placement, setup: PageSetup) -> Bool {
   placed.start.line + placed.lines <= 2 * setup.page_lines
@@ -259,6 +259,7 @@ pub fn Layout.gap_before(self, position: Size) -> Size {
 // Where the first `count` pieces end, in lines from the top of page 0.
 pub fn Layout.ending(self, count: Size) -> Int {
   require count <= @placements.size
+  claim result == end_of_all(@placements[..count], @book.setup)
 
   free = first_free_spot(@placements[..count], @book.setup)
   free.spread * spread_lines(@book.setup) + free.line

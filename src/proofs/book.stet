@@ -1,4 +1,4 @@
-// Why each change to a book keeps its themes together.
+// Why each change to a book keeps its pieces, and its themes together.
 part of book
 
 // The last section before `end` is this theme's only one so far.
@@ -66,4 +66,23 @@ proof fn moving(pieces: [Frozen<Piece>], from: Int, to: Int, start: Int, end: In
   claim keeps_themes_together(others[..to] + [pieces[from]] + others[to..])
 
   inserting(others, to, pieces[from])
+}
+
+// Picking the piece at each position once, in any order, gives the same pieces.
+proof fn picking(
+  pieces: [Frozen<Piece>],
+  order: [Size],
+  positions: [Size],
+  picked: [Frozen<Piece>],
+) {
+  require positions.size == pieces.size, every at, position in positions { position == at }
+  require is_permutation(order, positions), picked.size == order.size
+  require every at, from in order { from < pieces.size and picked[at] == pieces[from] }
+  claim is_permutation(picked, pieces)
+
+  if pieces.first() is some(spare) {
+    permutation_map(order, positions, from => pieces.get(from) else spare)
+    prove identical(order.map(from => pieces.get(from) else spare)[..], picked)
+    prove identical(positions.map(from => pieces.get(from) else spare)[..], pieces)
+  }
 }
