@@ -134,6 +134,7 @@ pub fn Layout.of(take book: Book) -> Layout {
 
   var placements = List<Placement>(), hymns: Size = 0
   for piece in book.pieces {
+    // A tune is only borrowed from an earlier hymn, so placing another piece can't take it away.
     invariant every at, placed in placements { has_its_tune(placed, placements[..at], book.setup) }
 
     if piece is :hymn(_) { hymns += 1 }

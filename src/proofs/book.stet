@@ -81,6 +81,7 @@ proof fn picking(
   claim is_permutation(picked, pieces)
 
   if pieces.first() is some(spare) {
+    // Both lists are one lookup, mapped over the same positions in two orders.
     permutation_map(order, positions, from => pieces.get(from) else spare)
     prove identical(order.map(from => pieces.get(from) else spare)[..], picked)
     prove identical(positions.map(from => pieces.get(from) else spare)[..], pieces)
