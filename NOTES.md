@@ -15,12 +15,18 @@ None.
 9. Arranging never makes the book end later.
 10. Arranging never changes a pinned hymn's number, or takes a piece out of its section.
 11. An arranged book has the same pieces, unaltered, and keeps every rule about turns, tunes, numbers and the index.
+12. With Keep tunes whole at yes, every printed tune that's no taller than a page is wholly on one page.
+13. With Keep tunes whole at no, every book is laid out as it was before there was such a field.
+14. Changing Keep tunes whole never changes the order of the pieces, or a hymn's number.
 
 ## Other rules
 - A new book has 40 lines on a page and starts on page 1. Odd pages are on the right, so page 1 faces nothing, and stays blank if the first piece needs two pages.
 - A height is 1 to 999 lines, a page has 10 to 999, and the first page is 1 to 9999.
 - A hymn's height includes its tune. Tune lines says how many of its lines the tune takes, and that's what sharing saves.
-- A hymn may run from a left-hand page onto the right, at any line.
+- Keep tunes whole takes yes or no, in any case, and refuses anything else, even a blank. It's no for a new book, and for a book.json that doesn't have it.
+- A hymn may run from a left-hand page onto the right, at any line, unless that would cut a tune that's kept whole.
+- A hymn's tune is its first lines. With Keep tunes whole at yes, a hymn starts at the top of the next page if too few lines are left for its tune, and an exact fit is enough. That doesn't apply if the tune is left out, or is taller than a page. The blank lines are a gap like any other, and the hymn can still lend its tune.
+- If starting on that next page would give the hymn a page turn that it needn't have, that page is left blank too, and the hymn starts the next spread. Rule 1 comes first.
 - A hymn that's taller than two pages has as few turns as it can, and is flagged. A hymn that crosses a turn neither borrows a tune nor lends one.
 - Sections run on, with no heading or new page. Their themes are running heads that take no lines.
 - Readings are kept from crossing a turn too. They have no number and no theme, and aren't in the index.
@@ -45,7 +51,7 @@ None.
 - An imported reading whose Theme matches that of any hymn in the list is grouped with that theme's hymns, in the list's order. Its row counts for the order of sections, but not for the theme's spelling. Any other reading goes after the last section so far.
 - The index goes word by word, ignores case, accents, punctuation and invisible characters, and counts "A" and "The". Letters such as ø and æ come after z. Only a space or a dash parts two words.
 - A range of five-digit pages is cut short on the screen, but not in the plan. So is a pinned hymn's five-digit number.
-- A blank first page is a gap, which g finds at the first piece. A hymn fits a gap if its words do and its setting is on that spread.
+- A blank first page is a gap, which g finds at the first piece. A hymn fits a gap if its words do and its setting is printed before the gap on that spread. Any lines that it would skip to keep its own tune whole count as part of it.
 - No key waits for its save. Changes are saved twice a second, before Ctrl-Z suspends the program, and at exit. Quitting leaves a piece that's being carried where it is. Undo doesn't outlast the run.
 - If the last save fails, the book is printed so that it can be kept, and the exit code is 1.
 - Only one copy of the program can have a folder open. A book.json that can't be read, or in which a theme's hymns aren't together, is refused and left alone.
