@@ -14,7 +14,7 @@ type Step =
   | add(Sketch)
   | retitle
   | remove
-  | set_up(SmallPage, book.FirstPage)
+  | set_up(SmallPage, book.FirstPage, keep_tunes_whole: Bool)
   | undo
   | redo
 
@@ -95,8 +95,8 @@ fn App.take_step(edit self, step: Step, title: Str) {
       @remove_selected()
       if size > 0 { _ = expected.remove(from) }
     }
-    :set_up(page_lines, first_page) => {
-      setup = PageSetup { page_lines, first_page }
+    :set_up(page_lines, first_page, keep_tunes_whole) => {
+      setup = PageSetup { page_lines, first_page, keep_tunes_whole }
       @submit(Form { ..Form.page_setup(@book(), from), typed: fields.from_setup(setup) })
     }
     :undo => return @undo()

@@ -11,7 +11,11 @@ pub const max_first_page = 9999
 pub type PageLines = Int where min_page_lines <= it <= max_lines
 pub type FirstPage = Int where 1 <= it <= max_first_page
 
-pub data PageSetup { page_lines: PageLines = 40, first_page: FirstPage = 1 }
+pub data PageSetup {
+  page_lines: PageLines = 40,
+  first_page: FirstPage = 1,
+  keep_tunes_whole: Bool = false,
+}
 
 // A section is a run of hymns with one theme. The pieces are frozen so that copies of a book share
 // them.
@@ -46,9 +50,32 @@ spec fn is_clear(pieces: [Frozen<Piece>], start: Int, end: Int, theme: Str) -> B
 
 // What book.json holds. It may have been edited by hand, so its themes may be split. Reading a Book
 // directly would test the claim above as it's written, which is far too slow for a whole hymnal.
-data SavedBook { setup: PageSetup, pieces: List<Frozen<Piece>> }
+data SavedBook { setup: SavedSetup, pieces: List<Frozen<Piece>> }
 
 SavedBook is Json { is_saved = true }
+
+// Only a yes is saved, so a book that doesn't keep its tunes whole is written as it always was.
+data SavedSetup {
+  page_lines: PageLines = 40,
+  first_page: FirstPage = 1,
+  keep_tunes_whole: Bool? = none,
+}
+
+fn SavedSetup.of(setup: PageSetup) -> SavedSetup {
+  SavedSetup {
+    page_lines: setup.page_lines,
+    first_page: setup.first_page,
+    keep_tunes_whole: if setup.keep_tunes_whole { true } else { none },
+  }
+}
+
+fn SavedSetup.page_setup(self) -> PageSetup {
+  PageSetup {
+    page_lines: @page_lines,
+    first_page: @first_page,
+    keep_tunes_whole: @keep_tunes_whole == true,
+  }
+}
 
 pub type Direction = earlier | later
 
@@ -63,11 +90,11 @@ pub fn Book.new(setup: PageSetup = PageSetup {}) -> Book { Book { setup, pieces:
 pub fn Book.from_json(saved: [u8]) -> Book {
   SavedBook { setup, pieces } = json.decode_saved<SavedBook>(saved)
   if split_theme(pieces) is some(theme) { fail SplitTheme { theme } }
-  Book { setup, pieces }
+  Book { setup: setup.page_setup(), pieces }
 }
 
 pub fn Book.to_json(self) -> Text {
-  json.pretty(json.encode(SavedBook { setup: @setup, pieces: @pieces })) + "\n"
+  json.pretty(json.encode(SavedBook { setup: SavedSetup.of(@setup), pieces: @pieces })) + "\n"
 }
 
 // Whatever is saved can be opened again, as the same book.

@@ -175,6 +175,15 @@ test "a pin is saved with its piece" {
     == [false, true, true, false, false]
 }
 
+test "keeping tunes whole is saved with the page setup, and is off unless the file says so" {
+  book = Book.new(PageSetup { keep_tunes_whole: true })
+  saved = book.to_json()
+  expect saved.contains(`"keep_tunes_whole": true`) and Book.from_json(saved) == book
+  expect Book.from_json(saved.replace("true", "false")) == Book.new()
+  expect Book.from_json(`{"setup": {}, "pieces": []}`) == Book.new()
+  expect not Book.new().setup.keep_tunes_whole
+}
+
 test "a file that was edited badly is refused" {
   saved = two_sections().to_json()
   with_tune = `"lines": 5, "tune": {"name": "Slane", "lines": 5}`
@@ -184,7 +193,7 @@ test "a file that was edited badly is refused" {
   expect Book.from_json(saved.replace("page_lines", "page_line")) fails json.Error { .. }
 
   split = SavedBook {
-    setup: PageSetup {},
+    setup: SavedSetup {},
     pieces: ["Lent", "Easter", "Lent"].map(theme => Frozen.of(hymn("x", 5, theme))),
   }
 

@@ -3,15 +3,16 @@ import unicode
 import ./book { Book, FirstPage, PageLines, PageSetup, max_first_page, min_page_lines }
 import ./pieces { Hymn, Label, Lines, Piece, Reading, Tune, max_lines }
 
-pub table Field | label: Str {
-  first_line    | "First line"
-  title         | "Title"
-  theme         | "Theme"
-  lines         | "Lines"
-  tune          | "Tune"
-  tune_lines    | "Tune lines"
-  page_lines    | "Lines a page"
-  first_page    | "First page"
+pub table Field    | label: Str {
+  first_line       | "First line"
+  title            | "Title"
+  theme            | "Theme"
+  lines            | "Lines"
+  tune             | "Tune"
+  tune_lines       | "Tune lines"
+  page_lines       | "Lines a page"
+  first_page       | "First page"
+  keep_tunes_whole | "Keep tunes whole"
 }
 
 // A field that's missing counts as blank.
@@ -113,6 +114,7 @@ pub fn parse_setup(typed: Typed) -> PageSetup {
   PageSetup {
     page_lines: number(typed, :page_lines, min_page_lines, max_lines),
     first_page: number(typed, :first_page, 1, max_first_page),
+    keep_tunes_whole: yes_or_no(typed, :keep_tunes_whole),
   }
 }
 
@@ -136,6 +138,14 @@ fn number(typed: Typed, field: Field, low: Int, high: Int) -> Int {
   fail Mistake { field, problem: "must be a number from {low} to {high}" }
 }
 
+fn yes_or_no(typed: Typed, field: Field) -> Bool {
+  match tidied(typed, field).lower_ascii() {
+    "yes" => true
+    "no" => false
+    else => fail Mistake { field, problem: "must be yes or no" }
+  }
+}
+
 // Returns what would be typed to make this piece.
 pub fn from_piece(piece: Piece) -> Typed {
   var typed = Map<Field, Text>()
@@ -154,5 +164,9 @@ pub fn from_piece(piece: Piece) -> Typed {
 }
 
 pub fn from_setup(setup: PageSetup) -> Typed {
-  Map.of_pairs([(Field.page_lines, "{setup.page_lines}"), (Field.first_page, "{setup.first_page}")])
+  var typed = Map<Field, Text>()
+  typed[:page_lines] = "{setup.page_lines}"
+  typed[:first_page] = "{setup.first_page}"
+  typed[:keep_tunes_whole] = if setup.keep_tunes_whole { "yes" } else { "no" }
+  typed
 }

@@ -35,6 +35,19 @@ test "a height is a whole number from 1 to 999" {
   expect parsed("x", "Lent", wrong) fails Mistake { field: :lines, .. }
 }
 
+fn keeps_tunes_whole(answer: Str) -> Bool {
+  var typed = from_setup(PageSetup {})
+  typed[:keep_tunes_whole] = answer
+  parse_setup(typed).keep_tunes_whole
+}
+
+test "Keep tunes whole is yes or no, in any case" {
+  expect ["yes", "Yes", " YES "].all(answer => keeps_tunes_whole(answer))
+  expect not ["no", "No", "nO "].any(answer => keeps_tunes_whole(answer))
+  wrong = each("", " ", "maybe", "y", "true", "1", "y es", "noyes")
+  expect keeps_tunes_whole(wrong) fails Mistake { field: :keep_tunes_whole, .. }
+}
+
 test "a form that's left as it was gives back the same thing" (sketch: Sketch, setup: PageSetup) {
   piece = sketch.piece("Abide with me")
   typed = from_piece(piece)

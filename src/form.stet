@@ -47,7 +47,7 @@ pub fn Form.fields(self) -> List<Field> {
   match @kind {
     :hymn => [:first_line, :theme, :lines, :tune, :tune_lines]
     :reading => [:title, :lines]
-    :page_setup => [:page_lines, :first_page]
+    :page_setup => [:page_lines, :first_page, :keep_tunes_whole]
   }
 }
 

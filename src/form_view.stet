@@ -4,22 +4,24 @@ import ./app { App }
 import ./fields { Field }
 
 table hint(field: Field) -> Str {
-  :lines      => "its whole height, with any tune"
-  :tune       => "optional"
-  :tune_lines => "how many of those are the tune"
-  :first_page => "odd pages are on the right"
-  else        => ""
+  :lines            => "its whole height, with any tune"
+  :tune             => "optional"
+  :tune_lines       => "how many of those are the tune"
+  :first_page       => "odd pages are on the right"
+  :keep_tunes_whole => "yes or no"
+  else              => ""
 }
 
 pub fn show(edit app: App) {
   :form(opened) = app.screen else return
   title = opened.title()
+  label_columns = if opened.kind is :page_setup { 18 } else { 14 }
   ui.dialog("form", title, width: :fixed(64), () => {
     var is_entered = false
     if edit app.screen is :form(form) {
       for field in form.fields() {
         ui.row(() => {
-          ui.label(field.label, width: :fixed(14))
+          ui.label(field.label, width: :fixed(label_columns))
           edit value = form.typed.get_or_insert(field, "")
           if ui.text_input(field.name, edit value, placeholder: hint(field)) { is_entered = true }
         })

@@ -16,7 +16,7 @@ const keys: [(Str, Str)] = [
   ("a, r", "add a hymn, or a reading"),
   ("e or Enter", "edit"),
   ("D or Delete", "remove"),
-  ("p", "set the height of a page, and the first page"),
+  ("p", "set up the pages, and whether to keep tunes whole"),
   ("u, U", "undo, redo"),
   ("q", "quit. Changes are saved as you go"),
 ]

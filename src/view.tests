@@ -376,6 +376,28 @@ test "the page setup lays the book out again" {
   expect after("p{clear_field}9\r").shows("Lines a page must be a number from 10 to 999.")
 }
 
+// The keys that type this into Keep tunes whole.
+fn keeping_whole(answer: Str) -> Text { "p\t\t{clear_field}{answer}\r" }
+
+test "Keep tunes whole is no at first, and changing it is one step of undo" {
+  expect after("p").shows("Keep tunes whole no")
+  yes = keeping_whole("Yes")
+  expect after("{yes}p").shows("Keep tunes whole yes")
+  expect after(yes).app.book().pieces == sample().pieces
+  expect after("{yes}u").app.book() == sample()
+    and after("{yes}uU").app.book().setup.keep_tunes_whole
+  expect after(yes + keeping_whole("NO")).app.book() == sample()
+}
+
+test "anything but yes or no keeps the form open at that field, and the book as it was" {
+  var desk = after("p{clear_field}50\t\t{clear_field}{each("maybe", "")}\r")
+  expect desk.shows("Keep tunes whole must be yes or no.")
+  expect desk.app.screen is :form(_) and desk.app.book() == sample()
+  desk.press("{clear_field}yes\r")
+  expect desk.app.book().setup
+    == PageSetup { page_lines: 50, first_page: 2, keep_tunes_whole: true }
+}
+
 test "removing a hymn closes the gap in the numbers, and can be undone" {
   expect after("{down}D").order() == "Come Hark Rise Psalm"
   expect after("D").shows("1 Wake") and after("Du").app.book() == sample()
@@ -419,6 +441,7 @@ test "? lists the keys, which do nothing until it's closed" {
   expect after("?").shows("move this whole section")
   expect after("?").shows("o, O arrange this section, or all, to end earlier")
   expect after("?").shows("* pin or unpin. o and O keep a pinned hymn's number")
+  expect after("?").shows("p set up the pages, and whether to keep tunes whole")
   expect after("?").shows("Esc closes this.")
   expect after("?D]").app.book() == sample() and after("?{escape}").app.screen is :order
 }
