@@ -1,4 +1,4 @@
-// Finds the gaps that are left before page turns, and the pieces that could fill them.
+// Finds the gaps that are left at the feet of pages, and the pieces that could fill them.
 import ./book { Book }
 import ./layout { Layout }
 

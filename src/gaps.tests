@@ -52,8 +52,9 @@ test "going from gap to gap stops beside every page that has waste, and nowhere 
   sketches: List<Sketch>,
   page_lines: SmallPage,
   first_page: book.FirstPage,
+  keep_tunes_whole: Bool,
 ) {
-  edition = Edition.of(sketched(sketches, PageSetup { page_lines, first_page }))
+  edition = Edition.of(sketched(sketches, PageSetup { page_lines, first_page, keep_tunes_whole }))
   wasteful = edition.pages.filter(page => page.wasted > 0)
   var stops = Set<Int>(), selected: Size = 0
   for _ in sketches {

@@ -158,8 +158,9 @@ fn place(piece: Frozen<Piece>, number: Size?, earlier: [Placement], setup: PageS
   }
 }
 
-// A piece goes straight after the earlier ones, unless a fresh spread would save a page turn.
-// Returns where it starts, its height there, and the hymn whose tune it shares.
+// A piece goes straight after the earlier ones, unless a fresh page would keep its tune whole, or a
+// fresh spread would save a page turn. Returns where it starts, its height there, and the hymn
+// whose tune it shares.
 fn choose_place(piece: Piece, earlier: [Placement], setup: PageSetup) -> (Spot, Size, Size?) {
   free = first_free_spot(earlier, setup)
   lines = piece.lines()
@@ -169,9 +170,28 @@ fn choose_place(piece: Piece, earlier: [Placement], setup: PageSetup) -> (Spot, 
     return (free, lines - tune.lines, source)
   }
 
-  has_extra_turn = turns_during(free.line, lines, setup) > turns_during(0, lines, setup)
-  (if has_extra_turn { Spot { spread: free.spread + 1, line: 0 } } else { free }, lines, none)
+  // The tune comes first, since moving down for it may bring on a turn.
+  lines_left = setup.page_lines - free.line % setup.page_lines
+  start = if unbroken_lines(piece, setup) > lines_left { next_page(free, setup) } else { free }
+  has_extra_turn = turns_during(start.line, lines, setup) > turns_during(0, lines, setup)
+  (if has_extra_turn { next_spread(start) } else { start }, lines, none)
 }
+
+// How many of a piece's first lines have to be on one page, if it's printed in full.
+pub fn unbroken_lines(piece: Piece, setup: PageSetup) -> Size {
+  tune = piece.tune() else return 0
+  if setup.keep_tunes_whole and tune.lines <= setup.page_lines { tune.lines } else { 0 }
+}
+
+fn next_page(spot: Spot, setup: PageSetup) -> Spot {
+  if spot.line < setup.page_lines {
+    Spot { ..spot, line: setup.page_lines }
+  } else {
+    next_spread(spot)
+  }
+}
+
+fn next_spread(spot: Spot) -> Spot { Spot { spread: spot.spread + 1, line: 0 } }
 
 // Returns the position of the hymn that prints this setting on the spread that's being filled.
 fn find_tune(tune: Tune, spread: Size, earlier: [Placement], setup: PageSetup) -> Size? {
@@ -205,6 +225,11 @@ fn first_free_spot(earlier: [Placement], setup: PageSetup) -> Spot {
 }
 
 fn spread_lines(setup: PageSetup) -> Size { 2 * setup.page_lines }
+
+// Counts from the top of page 0.
+fn lines_before(spot: Spot, setup: PageSetup) -> Int {
+  spot.spread * spread_lines(setup) + spot.line
+}
 
 fn turns_during(first_line: Size, lines: Size, setup: PageSetup) -> Int {
   (first_line + lines - 1) / spread_lines(setup)
@@ -246,15 +271,14 @@ pub fn Layout.lender_number(self, position: Size) -> Size? {
   @placements[try @placements[position].tune_from].number
 }
 
-// The lines that were left blank so that the piece at this position could start on a fresh spread.
+// The lines that were left blank so that the piece at this position could start on a fresh page.
 pub fn Layout.gap_before(self, position: Size) -> Size {
   require position < @placements.size
   claim result
     == start_of(@placements[position], @book.setup)
       - end_of_all(@placements[..position], @book.setup)
 
-  free = first_free_spot(@placements[..position], @book.setup)
-  if @placements[position].start == free { 0 } else { spread_lines(@book.setup) - free.line }
+  lines_before(@placements[position].start, @book.setup) - @ending(position)
 }
 
 // Where the first `count` pieces end, in lines from the top of page 0.
@@ -262,8 +286,7 @@ pub fn Layout.ending(self, count: Size) -> Int {
   require count <= @placements.size
   claim result == end_of_all(@placements[..count], @book.setup)
 
-  free = first_free_spot(@placements[..count], @book.setup)
-  free.spread * spread_lines(@book.setup) + free.line
+  lines_before(first_free_spot(@placements[..count], @book.setup), @book.setup)
 }
 
 // The height that a piece would have if it were put at this position, where it may share a tune.

@@ -1,5 +1,5 @@
 import ./pieces { Tune }
-import ./samples { Sketch, SmallPage, book_of, hymn, reading, sketched, small_pages }
+import ./samples { Sketch, SmallPage, book_of, hymn, reading, sketched, small_pages, whole_tunes }
 
 // Returns the pages of each hymn, on pages of ten lines.
 fn pages_of(heights: [pieces.Lines], first_page: book.FirstPage = 2) -> Text {
@@ -67,9 +67,49 @@ test "a hymn that crosses a turn neither lends its tune nor borrows one" {
   expect sharing([to_slane(6), to_slane(22)]) == [(6, none), (22, none)]
 }
 
+// Returns the gap before the last piece, and the page and the line where it starts.
+fn last_start(order: [Piece], setup: PageSetup = whole_tunes) -> (Int, Int, Int) {
+  (layout, at) = (Layout.of(book_of(order, setup)), order.size - 1)
+  placed = layout.placements[at]
+  (layout.gap_before(at), placed.first_page, placed.start.line % setup.page_lines + 1)
+}
+
+fn with_tune(lines: pieces.Lines, tune_lines: pieces.Lines = 16) -> Piece {
+  hymn("B", lines, tune: Tune { name: "Slane", lines: tune_lines })
+}
+
+test "a tune that's kept whole starts the next page, unless it fits exactly" {
+  expect last_start([hymn("A", 24), with_tune(35)]) == (0, 2, 25)
+  expect last_start([hymn("A", 25), with_tune(35)]) == (15, 3, 1)
+  expect last_start([hymn("A", 25), with_tune(35)], PageSetup { first_page: 2 }) == (0, 2, 26)
+}
+
+test "a reading, a hymn with no tune and one whose tune is left out aren't moved down" {
+  expect last_start([with_tune(30), with_tune(35)]) == (0, 2, 31)
+  expect last_start([hymn("A", 30), each(hymn("B", 35), reading("B", 35))]) == (0, 2, 31)
+}
+
+test "a tune as tall as a page is kept whole, but a taller one isn't" {
+  expect last_start([hymn("A", 1), with_tune(41, tune_lines: 40)]) == (79, 4, 1)
+  expect last_start([hymn("A", 30), with_tune(50, tune_lines: each(41, 45))]) == (0, 2, 31)
+}
+
+test "a hymn that's moved down for its tune doesn't cross a turn for it" {
+  expect last_start([hymn("A", 30), with_tune(40)]) == (10, 3, 1)
+  expect last_start([hymn("A", 30), with_tune(each(41, 50, 80))]) == (50, 4, 1)
+}
+
+test "a hymn that's taller than a spread keeps its tune whole, with as few turns as it can" {
+  expect last_start([hymn("A", 30), with_tune(120)]) == (10, 3, 1)
+  expect last_start([hymn("A", 30), with_tune(121)]) == (50, 4, 1)
+  expect last_start([hymn("A", 64), with_tune(85)]) == (0, 3, 25)
+  expect last_start([hymn("A", 65), with_tune(85)]) == (15, 4, 1)
+}
+
 // A slow typesetter, which writes down the page that each line of the book is on. It tries a piece
-// at each blank line in turn, until it has no more page turns than its height makes necessary.
-// Returns each piece's first page, last page and height.
+// at each blank line in turn, until it has no more page turns than its height makes necessary, and
+// a tune that has to be whole is on one page. Returns each piece's first page, last page and
+// height.
 fn typeset(book: Book) -> List<(Int, Int, Int)> {
   var page_of_line = List<Int>()
   for page in 0..(book.pieces.size + 1) * 10 {
@@ -88,7 +128,13 @@ fn typeset(book: Book) -> List<(Int, Int, Int)> {
     }
 
     needed = (lines - 1) / (2 * book.setup.page_lines)
-    while turns_in(page_of_line[next..next + lines]) > needed { next += 1 }
+    music = if lines == piece.lines() { piece.tune()?.lines else 1 } else { 1 }
+    is_kept_whole = book.setup.keep_tunes_whole and music <= book.setup.page_lines
+    while turns_in(page_of_line[next..next + lines]) > needed
+        or (is_kept_whole and page_of_line[next] != page_of_line[next + music - 1]) {
+      next += 1
+    }
+
     if needed == 0 and piece.tune() is some(tune) {
       printed.add((tune.name, tune.lines, page_of_line[next] | 1))
     }
@@ -114,8 +160,9 @@ test "it agrees with a slow typesetter" (
   sketches: List<Sketch>,
   page_lines: SmallPage,
   first_page: book.FirstPage,
+  keep_tunes_whole: Bool,
 ) {
-  layout = Layout.of(sketched(sketches, PageSetup { page_lines, first_page }))
+  layout = Layout.of(sketched(sketches, PageSetup { page_lines, first_page, keep_tunes_whole }))
   places = layout.placements.map(
     placed => (Int(placed.first_page), Int(placed.last_page), Int(placed.lines))
   )

@@ -598,3 +598,33 @@ test "two settings of a tune are both printed, in a new book and in one that's o
     }
   })
 }
+
+test "a book that was saved earlier cuts a tune as it did, until it's told to keep them whole" {
+  with_book(() => {
+    write_file(
+      book_path,
+      `{"setup": {"page_lines": 40, "first_page": 2}, "pieces": [`
+        + `{"kind": "hymn", "first_line": "A", "theme": "Praise", "lines": 30},`
+        + `{"kind": "hymn", "first_line": "B", "theme": "Praise", "lines": 35,`
+        + `"tune": {"name": "Slane", "lines": 16}}]}`,
+    )
+    cut = "lines 31–40    2 B\nPage 3 (right): Praise\n  lines 1–25     2 B (continued)\n"
+    whole = "lines 31–40    blank\nPage 3 (right): Praise\n  lines 1–35     2 B\n"
+    program = start_hymnal()
+    program.type_text("p")
+    wait(1s)
+    expect screen(program).contains("Keep tunes whole  no")
+    expect plan_has(cut) and plan_has(" 0 lines wasted")
+
+    for (keys, expected) in [("\t\t\x15Yes\r", whole), ("u", cut), ("U", whole)] {
+      program.type_text(keys)
+      expect becomes_true(1s, () => plan_has(expected))
+    }
+
+    quit(program)
+    again = start_hymnal()
+    expect screen(again).contains("10 lines wasted")
+    quit(again)
+    expect plan_has(whole)
+  })
+}

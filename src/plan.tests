@@ -1,6 +1,6 @@
 import ./book { Book, PageSetup }
 import ./pieces { Piece, Tune }
-import ./samples { Sketch, book_of, hymn, reading, sketched }
+import ./samples { Sketch, book_of, hymn, reading, sketched, whole_tunes }
 
 test "the whole document" {
   helmsley = Tune { name: "Helmsley", lines: 4 }
@@ -84,6 +84,29 @@ test "each setting on a spread is printed by the first hymn that has it" {
   ]
 }
 
+test "a hymn that's moved down for its tune leaves blank lines, and can still lend it" {
+  book = book_of([hymn("A", 30), to_slane("B", 20, 16), to_slane("C", 30, 16)], whole_tunes)
+  expect plan_rows(book) == [
+    "Page 2 (left): Praise",
+    "lines 1–30 1 A",
+    "lines 31–40 blank",
+    "Page 3 (right): Praise",
+    "lines 1–20 2 B",
+    "lines 21–34 3 C (words only, to the tune at 2)",
+  ]
+  expect Edition.of(book).summary() == "3 hymns, 2 pages, 10 lines wasted, 1 tune shared"
+}
+
+test "words may run on to the facing page, after a whole tune or with none" {
+  expect plan_rows(book_of([hymn("A", 24), to_slane("B", 35, 16)], whole_tunes))[2..]
+    == ["lines 25–40 2 B", "Page 3 (right): Praise", "lines 1–19 2 B (continued)"]
+  expect plan_rows(book_of([to_slane("A", 30, 16), to_slane("B", 35, 16)], whole_tunes))[2..] == [
+    "lines 31–40 2 B (words only, to the tune at 1)",
+    "Page 3 (right): Praise",
+    "lines 1–9 2 B (continued)",
+  ]
+}
+
 // This reads the document as a person would, and uses nothing but its text.
 test "the index leads to each hymn in the list of numbers and in the page plan" (
   sketches: List<Sketch>,
@@ -104,7 +127,14 @@ test "the index leads to each hymn in the list of numbers and in the page plan" 
 }
 
 // A piece as the page plan has it. `note` is what follows its title on its first page.
-data Printed { label: Text, title: Text, note: Text, pages: List<Int>, lines: Int }
+data Printed {
+  label: Text,
+  title: Text,
+  note: Text,
+  pages: List<Int>,
+  lines: Int,
+  first_page_lines: Int,
+}
 
 data PagePlan { pieces: List<Printed> = [], pages: Int = 0, blank_lines: Int = 0 }
 
@@ -146,7 +176,14 @@ fn read_page_plan(document: Str, setup: PageSetup) -> PagePlan {
 fn PagePlan.add_row(edit self, words: [Str], page: Int, lines: Int) {
   (label, title, note) = (words[0], words[1], words[2..].join(" "))
   if not note.starts_with("(continued") {
-    return @pieces.push(Printed { label, title, note, pages: [page], lines })
+    return @pieces.push(Printed {
+      label,
+      title,
+      note,
+      pages: [page],
+      lines,
+      first_page_lines: lines,
+    })
   }
 
   edit piece = @pieces[@pieces.size - 1]
@@ -170,6 +207,9 @@ fn check_document(book: Book) {
     expect (printed.turns() == 0) == (printed.lines <= 2 * book.setup.page_lines)
     if printed.note.is_empty() {
       expect printed.lines == piece.lines()
+      if book.setup.keep_tunes_whole and piece.tune() is some(tune) {
+        expect tune.lines <= printed.first_page_lines or tune.lines > book.setup.page_lines
+      }
     } else {
       check_shared_tune(book, plan, at)
       shared += 1
@@ -217,8 +257,9 @@ test "the document keeps every rule, to someone who has only it and the book" (
   sketches: List<Sketch>,
   page_lines: RoomyPage,
   first_page: book.FirstPage,
+  keep_tunes_whole: Bool,
 ) {
-  check_document(sketched(sketches, PageSetup { page_lines, first_page }))
+  check_document(sketched(sketches, PageSetup { page_lines, first_page, keep_tunes_whole }))
 }
 
 test "it does so for tunes that are shared after readings, and for the tallest hymn" {
@@ -237,5 +278,6 @@ test "it does so for tunes that are shared after readings, and for the tallest h
   check_document(book_of(order, PageSetup {
     page_lines: each(10, 11, 999),
     first_page: each(1, 2),
+    keep_tunes_whole: each(false, true),
   }))
 }

@@ -13,6 +13,11 @@ pub fn pinned(piece: Piece) -> Piece { piece.with_pin(true) }
 // Pages of ten lines, starting on the left.
 pub const small_pages = PageSetup { page_lines: 10, first_page: 2 }
 
+// The usual pages, starting on the left.
+pub const whole_tunes = PageSetup { page_lines: 40, first_page: 2, keep_tunes_whole: true }
+
+pub const slane_16 = Tune { name: "Slane", lines: 16 }
+
 pub fn book_of(pieces: [Piece], setup: PageSetup = small_pages) -> Book {
   var book = Book.new(setup)
   for piece in pieces { _ = book.insert(book.pieces.size, piece) }

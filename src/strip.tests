@@ -64,8 +64,10 @@ test "each spread is drawn with its page numbers, and the lines that are blank o
   rest: List<Sketch>,
   page_lines: SmallPage,
   first_page: book.FirstPage,
+  keep_tunes_whole: Bool,
 ) {
-  edition = Edition.of(sketched([first] + rest, PageSetup { page_lines, first_page }))
+  edition =
+    Edition.of(sketched([first] + rest, PageSetup { page_lines, first_page, keep_tunes_whole }))
   blank = blank_lines(edition.layout)
   spreads = (first_page + blank.size - 1) / 2 - first_page / 2 + 1
   var frame = Frame.new((spreads * 16, 7))

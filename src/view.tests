@@ -1,7 +1,9 @@
 // A Session runs the view with no terminal.
 import ./book { Book, PageSetup }
 import ./pieces { Piece }
-import ./samples { book_of, has_themes_together, hymn, pinned, reading, titles }
+import ./samples {
+  book_of, has_themes_together, hymn, pinned, reading, slane_16, titles, whole_tunes,
+}
 
 const up = "\x1b[A"
 const down = "\x1b[B"
@@ -192,7 +194,6 @@ test "the keys for pins and arranging do nothing in an empty book" {
   expect desk.rows == before
 }
 
-const slane_16 = Tune { name: "Slane", lines: 16 }
 const not_found = "No shorter order was found."
 
 fn on_full_pages(pieces: [Piece], keys: Str, first_page: book.FirstPage = 2) -> Desk {
@@ -396,6 +397,16 @@ test "anything but yes or no keeps the form open at that field, and the book as 
   desk.press("{clear_field}yes\r")
   expect desk.app.book().setup
     == PageSetup { page_lines: 50, first_page: 2, keep_tunes_whole: true }
+}
+
+test "the lines that are left blank for a tune are a gap, in the list, in the strip and to g" {
+  var desk = Desk.new(
+    book_of([hymn("A", 30), hymn("B", 35, tune: slane_16), reading("Psalm", 5)], whole_tunes)
+  )
+  expect desk.shows("2 pages, 10 lines wasted") and desk.shows("1 A Praise 30 2 10")
+  expect desk.shows("│1 │2 │") and desk.shows("│░░░░░░│¶ │") and desk.shows("─ 10 wasted ─")
+  desk.press("{end}g")
+  expect desk.app.current()?.piece.title() == "A"
 }
 
 test "removing a hymn closes the gap in the numbers, and can be undone" {
