@@ -26,7 +26,7 @@ pub fn next_gap_for(book: Book, from: Size) -> Size? {
     to = (from + step) % book.pieces.size
     if first <= to <= last
         and to < rest.placements.size
-        and rest.gap_before(to) >= rest.lines_at(to, book.pieces[from]) {
+        and rest.gap_before(to) >= rest.room_at(to, book.pieces[from]) {
       return to
     }
   }

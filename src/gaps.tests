@@ -1,7 +1,7 @@
 import ./book { PageSetup }
 import ./edition { Edition }
 import ./pieces { Tune }
-import ./samples { Sketch, SmallPage, book_of, hymn, reading, sketched }
+import ./samples { Sketch, SmallPage, book_of, hymn, reading, sketched, slane_16, whole_tunes }
 
 test "the search for a gap goes round the book" {
   layout = Layout.of(book_of([hymn("a", 18), hymn("b", 20), hymn("c", 15), hymn("d", 15)]))
@@ -40,6 +40,22 @@ test "it doesn't fit if the tune on that spread is another setting" {
   (tall, short) = (Tune { name: "Slane", lines: 6 }, Tune { name: "Slane", lines: 5 })
   book = book_of([hymn("a", 15, tune: short), hymn("b", 20), hymn("c", 10, tune: tall)])
   expect next_gap_for(book, 2) is none
+}
+
+test "a hymn doesn't fit a gap by a tune that's printed after it" {
+  book = book_of(
+    [hymn("a", 30), hymn("b", 20, tune: slane_16), hymn("c", 20, tune: slane_16)],
+    whole_tunes,
+  )
+  expect next_gap_for(book, 2) is none
+}
+
+// The gap is 50 lines, of which 10 are on the left-hand page.
+test "a hymn fits a gap only if it still does once its own tune is kept whole" {
+  (lines, tune_lines, fits) = each((50, 10, true), (40, 11, true), (41, 11, false))
+  filler = hymn("c", lines, tune: Tune { name: "Repton", lines: tune_lines })
+  expect next_gap_for(book_of([hymn("a", 30), hymn("b", 60), filler], whole_tunes), 2)
+    == if fits { 1 } else { none }
 }
 
 test "the gaps add up to the waste on the pages" (sketches: List<Sketch>, setup: PageSetup) {
@@ -98,12 +114,27 @@ test "a piece goes to the first gap that's found by trying every place" (
   sketches: FewSketches,
   page_lines: SmallPage,
   first_page: book.FirstPage,
+  keep_tunes_whole: Bool,
 ) {
-  order = sketched(sketches, PageSetup { page_lines, first_page })
+  order = sketched(sketches, PageSetup { page_lines, first_page, keep_tunes_whole })
   size = order.pieces.size
   for from in 0..size {
     places = List.filled_by(size - 1, step => Size((from + 1 + step) % size))
     expect next_gap_for(order, from) == places.first_where(to => lands_in_a_gap(order, from, to))
+  }
+}
+
+test "filling a gap leaves the piece after it where it was, though tunes are kept whole" (
+  sketches: FewSketches,
+  page_lines: SmallPage,
+) {
+  book = sketched(sketches, PageSetup { page_lines, keep_tunes_whole: true })
+  for from in 0..book.pieces.size {
+    to = next_gap_for(book, from) else continue
+    var filled = copy book, without = copy book
+    expect filled.move(from, to) == to
+    without.remove(from)
+    expect Layout.of(filled).placements[to + 1].start == Layout.of(without).placements[to].start
   }
 }
 

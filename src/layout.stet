@@ -289,10 +289,11 @@ pub fn Layout.ending(self, count: Size) -> Int {
   lines_before(first_free_spot(@placements[..count], @book.setup), @book.setup)
 }
 
-// The height that a piece would have if it were put at this position, where it may share a tune.
-pub fn Layout.lines_at(self, position: Size, piece: Piece) -> Size {
+// The room that a piece would take if it were put at this position, where it may share a tune. That
+// includes any lines that it would leave blank before it.
+pub fn Layout.room_at(self, position: Size, piece: Piece) -> Size {
   require position <= @placements.size
 
-  (_, lines, _) = choose_place(piece, @placements[..position], @book.setup)
-  lines
+  (start, lines, _) = choose_place(piece, @placements[..position], @book.setup)
+  lines_before(start, @book.setup) + lines - @ending(position)
 }

@@ -409,6 +409,15 @@ test "the lines that are left blank for a tune are a gap, in the list, in the st
   expect desk.app.current()?.piece.title() == "A"
 }
 
+test "f fills the lines that were left blank for a tune" {
+  var desk = Desk.new(
+    book_of([hymn("A", 30), hymn("B", 35, tune: slane_16), reading("Psalm", 5)], whole_tunes)
+  )
+  desk.press("{end}f")
+  expect desk.order() == "A Psalm B" and desk.shows("The waste was 10, and is now 5.")
+  expect desk.rows_from("¶ Psalm (reading) 5 2 5", 2)[1] == "2 B Praise Slane 35 3"
+}
+
 test "removing a hymn closes the gap in the numbers, and can be undone" {
   expect after("{down}D").order() == "Come Hark Rise Psalm"
   expect after("D").shows("1 Wake") and after("Du").app.book() == sample()
