@@ -8,9 +8,10 @@ test "any changes that are allowed keep the rules, and the layout is as if it we
   pins: Pins,
   page_lines: SmallPage,
   first_page: book.FirstPage,
+  keep_tunes_whole: Bool,
   seed: u8,
 ) {
-  book = with_pins(sketched(sketches, PageSetup { page_lines, first_page }), pins)
+  book = with_pins(sketched(sketches, PageSetup { page_lines, first_page, keep_tunes_whole }), pins)
   blocks = blocks_of(book)
   for (start, end) in sections(book) {
     var typesetter = Typesetter.new(book), rng = random.new(seed)

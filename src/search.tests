@@ -4,7 +4,9 @@ import ./orders {
   endings, every_order, in_order, keeps_the_rules, own_order, renumbered_by, sections,
 }
 import ./pieces { Tune }
-import ./samples { Pins, Sketch, SmallPage, book_of, hymn, pinned, reading, sketched, with_pins }
+import ./samples {
+  Pins, Sketch, SmallPage, book_of, hymn, pinned, reading, sketched, whole_tunes, with_pins,
+}
 
 // Holds the order against every other that changes the positions from `start` up to `end`.
 fn expect_shortest(book: Book, start: Size, end: Size, found: [Size]) {
@@ -23,8 +25,9 @@ test "a section of up to seven gets the shortest order, with the fewest renumber
   pins: Pins,
   page_lines: SmallPage,
   first_page: book.FirstPage,
+  keep_tunes_whole: Bool,
 ) {
-  book = with_pins(sketched(sketches, PageSetup { page_lines, first_page }), pins)
+  book = with_pins(sketched(sketches, PageSetup { page_lines, first_page, keep_tunes_whole }), pins)
   for (start, end) in sections(book) {
     if end - start <= 7 {
       expect_shortest(book, start, end, for_section(book, start, end))
@@ -37,8 +40,9 @@ test "so does a book of up to seven" (
   pins: Pins,
   page_lines: SmallPage,
   first_page: book.FirstPage,
+  keep_tunes_whole: Bool,
 ) {
-  book = with_pins(sketched(sketches, PageSetup { page_lines, first_page }), pins)
+  book = with_pins(sketched(sketches, PageSetup { page_lines, first_page, keep_tunes_whole }), pins)
   if sections(book).first() is some((start, _)) {
     expect_shortest(book, start, book.pieces.size, for_book(book))
   } else {
@@ -83,6 +87,14 @@ test "in a long section, hymns are put with those that share their tunes" {
   expect endings(arranged_section(book, 12), 12)[0] == (13, 10)
 }
 
+test "in a long section, short hymns go before the tunes that would be moved down" {
+  tall =
+    List.filled_by(12, at => hymn("x", 30 + at % 2 * 10, tune: Tune { name: "{at}", lines: 16 }))
+  book = book_of(tall + List.filled(6, hymn("y", 10)), whole_tunes)
+  expect endings(book, 18)[0] == (15, 20)
+  expect endings(arranged_section(book, 18), 18)[0] == (13, 40)
+}
+
 test "a long section doesn't end earlier at the cost of the next one's tune" {
   slane = Tune { name: "Slane", lines: 16 }
   front = List.filled(6, pinned(hymn("x", 80))) + [pinned(hymn("A", 50))]
@@ -101,8 +113,12 @@ test "a longer book keeps the rules, and ends no later" (
   pins: Pins,
   page_lines: SmallPage,
   first_page: book.FirstPage,
+  keep_tunes_whole: Bool,
 ) {
-  book = with_pins(sketched([first] + rest, PageSetup { page_lines, first_page }), pins)
+  book = with_pins(
+    sketched([first] + rest, PageSetup { page_lines, first_page, keep_tunes_whole }),
+    pins,
+  )
   (order, size) = (for_book(book), book.pieces.size)
   expect keeps_the_rules(book, order)
   expect endings(in_order(book, order), size) <= endings(book, size)

@@ -1,6 +1,7 @@
 // Measures an order by the same rules as a Layout, but keeps no placements and compares no names,
 // so that a search can try millions of orders.
 import ./book { Book }
+import ./layout { unbroken_lines }
 import ./pieces { Lines, Tune }
 
 // What a search needs to know of a piece. Positions are those in the book that's being arranged.
@@ -12,6 +13,8 @@ pub data Block {
   is_pinned: Bool,
   lines: Lines,
   lines_if_shared: Lines,
+  // If these don't fit on the page, the piece starts the next, unless it shares its tune.
+  unbroken_lines: Size,
   // The lines beyond any whole spreads. If these don't fit, the piece starts a fresh spread.
   remainder: Lines,
   // The position of the first hymn with this setting, or its own if it has no tune.
@@ -35,6 +38,7 @@ pub fn blocks_of(book: Book) -> List<Block> {
       is_pinned: piece.is_pinned(),
       lines: piece.lines(),
       lines_if_shared: piece.lines() - (piece.tune()?.lines else 0),
+      unbroken_lines: unbroken_lines(piece, book.setup),
       remainder: (piece.lines() - 1) % (2 * book.setup.page_lines) + 1,
       setting: if piece.tune() is some(tune) {
         settings.get_or_insert(tune, position)
@@ -53,6 +57,7 @@ pub fn blocks_of(book: Book) -> List<Block> {
 pub data Room { gap: Size = 0, lines: Size = 0, starts_spread: Bool = false }
 
 pub type Typesetter {
+  page_lines: Size,
   pub readonly spread_lines: Size,
   line: Size,  // The lines that are used on this spread.
   // A setting is printed on this spread if its entry has this stamp, so nothing has to be cleared.
@@ -63,6 +68,7 @@ pub type Typesetter {
 // Returns one that's at the top of the book's first page.
 pub fn Typesetter.new(book: Book) -> Typesetter {
   Typesetter {
+    page_lines: book.setup.page_lines,
     spread_lines: 2 * book.setup.page_lines,
     line: book.setup.first_page % 2 * book.setup.page_lines,
     printed: List.filled(book.pieces.size, 0),
@@ -81,13 +87,15 @@ pub fn Typesetter.set(edit self, block: Block) -> Room {
     return Room { lines: block.lines_if_shared }
   }
 
-  starts_spread = block.remainder > free
-  if starts_spread { @start_spread() }
+  foot = if @line < @page_lines { @page_lines } else { @spread_lines }
+  skipped = if @line + block.unbroken_lines > foot { foot - @line } else { 0 }
+  starts_spread = skipped + block.remainder > free
+  if starts_spread { @start_spread() } else { @line += skipped }
   @line += block.remainder
 
   // A piece that crosses a turn ends on a spread that has no tune to lend.
   if block.lines > @spread_lines { @stamp += 1 } else { @printed[block.setting] = @stamp }
-  Room { gap: if starts_spread { free } else { 0 }, lines: block.lines, starts_spread }
+  Room { gap: if starts_spread { free } else { skipped }, lines: block.lines, starts_spread }
 }
 
 // Returns the lines that these take, including any gaps.

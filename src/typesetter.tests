@@ -19,8 +19,9 @@ test "it gives each piece the room that the layout does, even after going back t
   sketches: List<Sketch>,
   page_lines: SmallPage,
   first_page: book.FirstPage,
+  keep_tunes_whole: Bool,
 ) {
-  layout = Layout.of(sketched(sketches, PageSetup { page_lines, first_page }))
+  layout = Layout.of(sketched(sketches, PageSetup { page_lines, first_page, keep_tunes_whole }))
   blocks = blocks_of(layout.book)
   for marked in 0..blocks.size {
     var typesetter = Typesetter.new(layout.book)

@@ -298,6 +298,15 @@ test "o counts a section that ends earlier, and O arranges every section" {
   expect desk.order() == "A B C D E F"
 }
 
+test "arranging goes by the book as it's laid out, with its tunes whole or not" {
+  pieces = [pinned(hymn("A", 30)), hymn("B", 35, tune: slane_16), hymn("C", 10)]
+  key = each("o", "O")
+  desk = on_full_pages(pieces, keeping_whole("yes") + key)
+  expect desk.order() == "A C B"
+  expect desk.rows.has("Arranged. Pages: 3 to 2. Wasted lines: 15 to 0. Renumbered: 2.")
+  expect on_full_pages(pieces, key).rows.has(not_found)
+}
+
 test "nothing is arranged while a piece is carried" {
   desk = on_full_pages([hymn("A", 50), hymn("B", 60), hymn("C", 30)], " {each("o", "O")}")
   expect desk.order() == "A B C" and desk.shows("Move it with the arrows.")
