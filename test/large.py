@@ -1,7 +1,8 @@
 #!/usr/bin/env python3
 """Imports a book several times the size of any real hymnal into the built program, rearranges it on
 a terminal, and checks the spec's three rules against nothing but the list and the printed plan.
-Then it has the program arrange large books, and checks the pins, the sections and the time."""
+Then it has the program arrange large books, and checks the pins, the sections and the time.
+It does so again with tunes kept whole."""
 import csv
 import fcntl
 import filecmp
@@ -64,6 +65,7 @@ def run(arguments, keys):
 
 
 def check(document, hymns):
+    """Returns how many printed tunes run on to a second page."""
     plan, index = document.split("PAGE PLAN")[1].split("INDEX OF FIRST LINES")
     found = {}
     for row in plan.splitlines():
@@ -74,10 +76,11 @@ def check(document, hymns):
                 int(match[3]), {"first_line": match[4], "note": match[5], "pages": [], "lines": 0})
             hymn["pages"].append(page)
             hymn["lines"] += int(match[2] or match[1]) - int(match[1]) + 1
+            hymn.setdefault("first_page_lines", hymn["lines"])
 
     assert list(found) == list(range(1, len(hymns) + 1))
     assert {hymn["first_line"] for hymn in found.values()} == set(hymns)
-    shared = 0
+    shared = cut = 0
     for hymn in found.values():
         lines, tune = hymns[hymn["first_line"]]
         spreads = {page // 2 for page in hymn["pages"]}
@@ -88,11 +91,14 @@ def check(document, hymns):
             assert len(spreads | {page // 2 for page in lender["pages"]}) == 1, hymn
             lines -= tune[1]
             shared += 1
+        elif hymn["first_page_lines"] < tune[1]:
+            cut += 1
         assert hymn["lines"] == lines, hymn
     assert shared > 0
 
     expected = [(hymn["first_line"], str(n), str(hymn["pages"][0])) for n, hymn in found.items()]
     assert re.findall(r"(Sing, \w+) +(\d+) +(\d+)", index) == sorted(expected)
+    return cut
 
 
 def pages(document):
@@ -123,6 +129,13 @@ def arrange(folder, key, seconds, pinned=()):
     return after
 
 
+def keep_tunes_whole(folder, hymns):
+    """Says yes in the page setup, which has to mend every cut tune and renumber nothing."""
+    before, after = run([folder], "q"), run([folder], "p\t\t\x15yes\rq")
+    assert check(before, hymns) > 0 and check(after, hymns) == 0
+    assert numbers(after) == numbers(before)
+
+
 def import_cubes(folder, count, section_size, tunes):
     """Imports hymns whose heights come from cubes, with every 25th pinned. Returns the plan, each
     hymn's height and setting, and the first lines of the pinned ones."""
@@ -146,6 +159,8 @@ assert rearranged != imported
 check(rearranged, hymns)
 assert run(["big"], "q") == rearranged
 check(arrange("big", "O", 15), hymns)
+keep_tunes_whole("big", hymns)
+assert check(arrange("big", "O", 15), hymns) == 0
 
 for folder in ["ours", "theirs"]:
     imported, hymns, pinned = import_cubes(folder, 650, 25, tunes=18)
@@ -154,6 +169,9 @@ for folder in ["ours", "theirs"]:
     assert pages(arranged) <= 605
     check(arranged, hymns)
 assert filecmp.cmp("ours/book.json", "theirs/book.json", shallow=False)
+keep_tunes_whole("ours", hymns)
+arranged = arrange("ours", "O", 2, pinned)
+assert check(arranged, hymns) == 0 and pages(arranged) <= 605
 
 # One section is the most to search, and sections of seven have the most orders to try.
 for count, section_size, key, seconds in [(650, 650, "o", 2), (HYMNS, HYMNS, "o", 15),
@@ -161,3 +179,5 @@ for count, section_size, key, seconds in [(650, 650, "o", 2), (HYMNS, HYMNS, "o"
     folder = f"cubes-{count}-{section_size}"
     _, hymns, pinned = import_cubes(folder, count, section_size, tunes=5)
     check(arrange(folder, key, seconds, pinned), hymns)
+    keep_tunes_whole(folder, hymns)
+    assert check(arrange(folder, key, seconds, pinned), hymns) == 0
