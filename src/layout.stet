@@ -48,6 +48,12 @@ pub type Layout { pub readonly book: Book, pub readonly placements: List<Placeme
   claim every placed in @placements { has_fewest_turns(placed, @book.setup) }
   // Nothing is left out, except a tune that's printed on the same spread.
   claim every at, placed in @placements { has_its_tune(placed, @placements[..at], @book.setup) }
+  // If tunes are kept whole, one that's printed ends on the page where it starts, if any page could
+  // hold it.
+  claim every placed in @placements {
+    placed.start.line % @book.setup.page_lines + kept_tune_lines(placed, @book.setup)
+      <= @book.setup.page_lines
+  }
   // Each piece begins after the one before it ends.
   claim every at in 1..@placements.size {
     follows(@placements[at - 1], @placements[at], @book.setup)
@@ -56,7 +62,8 @@ pub type Layout { pub readonly book: Book, pub readonly placements: List<Placeme
   claim every placed in @placements {
     placed.lines > 0 and placed.first_page >= @book.setup.first_page
   }
-  // Space is left blank only at the end of a spread, and only if the next piece is too tall for it.
+  // Space is left blank only at the end of a spread that the next piece is too tall for, or to keep
+  // that piece's tune whole.
   claim every at, placed in @placements {
     is_packed(
       placed,
@@ -126,7 +133,32 @@ spec fn follows(earlier: Placement, later: Placement, setup: PageSetup) -> Bool 
 }
 
 spec fn is_packed(placed: Placement, gap: Int, setup: PageSetup) -> Bool {
-  gap == 0 or (placed.start.line == 0 and 0 < gap < min(placed.lines, 2 * setup.page_lines))
+  gap == 0
+    or (placed.start.line == 0 and 0 < gap < min(placed.lines, 2 * setup.page_lines))
+    or waits_for_its_tune(placed, gap, setup)
+}
+
+// The height of a printed tune that has to be on one page, or 0 if there's no such tune.
+spec fn kept_tune_lines(placed: Placement, setup: PageSetup) -> Int {
+  if setup.keep_tunes_whole
+      and placed.piece is :hymn(hymn)
+      and placed.lines == hymn.lines
+      and hymn.tune is some(tune)
+      and tune.lines <= setup.page_lines {
+    tune.lines
+  } else {
+    0
+  }
+}
+
+// The gap is the foot of a page that's too short for the tune. It may also take in the right-hand
+// page after that, if starting there would have meant another turn.
+spec fn waits_for_its_tune(placed: Placement, gap: Int, setup: PageSetup) -> Bool {
+  (page, tune) = (setup.page_lines, kept_tune_lines(placed, setup))
+  ((placed.start.line == 0 or placed.start.line == page) and 0 < gap < tune)
+    or (placed.start.line == 0
+      and 0 < gap - page < tune
+      and (page + placed.lines - 1) / (2 * page) > (placed.lines - 1) / (2 * page))
 }
 
 pub fn Layout.of(take book: Book) -> Layout {
@@ -146,6 +178,13 @@ pub fn Layout.of(take book: Book) -> Layout {
 }
 
 fn place(piece: Frozen<Piece>, number: Size?, earlier: [Placement], setup: PageSetup) -> Placement {
+  // Layout's claims are slow to prove without these.
+  claim end_of_all(earlier, setup) <= start_of(result, setup)
+  claim is_packed(result, start_of(result, setup) - end_of_all(earlier, setup), setup)
+  claim if result.start.line + result.lines <= 2 * setup.page_lines {
+    2 * result.start.spread <= result.first_page <= result.last_page <= 2 * result.start.spread + 1
+  }
+
   (start, lines, tune_from) = choose_place(piece, earlier, setup)
   Placement {
     piece,
