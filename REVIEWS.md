@@ -40,3 +40,32 @@ README.md or NOTES.md allows each of these. I tried them, and they could hurt.
 - **O can put a Christmas reading among the Advent hymns.** Import A 30 and B 70, on Advent; and then the reading Luke 2, of 10 lines, C 10 and D 70, all on Christmas. O gives A, Luke 2, B, C, D, since a reading before its theme's first hymn is in the section before. For the same reason, ] takes it along with Advent.
 - **Full stops are ignored between digits too.** The themes "1.11" and "11.1" become one section, and the tunes "Tone 1.1" and "Tone 11" become one tune, so singers could be sent to the wrong music.
 - **Keeping a tune whole can leave a whole page blank.** For A 30; B 50, Slane, the ticket's words put B on page 3. The program puts it on page 4 and wastes 50 lines, so that it has no page turn. I think that's right, since the spec's rule comes first.
+
+## 2027-01-07, a second review, of 5b156a6
+I found one more bug, which needs a slow connection. The code is the same as in the review above, so its three bugs are still open. Nothing that I tried broke the spec's three rules.
+
+### What I tried
+All of it was in the built program, on a terminal. I looked mostly at the screens, the keys and editing.
+
+- 600 random sessions of 80 commands, against a model: carrying, the brackets, the three forms, removing, pins, the index, undo and redo. After each command it checked the summary, every row of the running order, and the strip's captions and waste. Nothing differed.
+- o or O on 1,600 random books of 8 to 60 pieces, with pins, tall hymns and tunes kept whole. The pins, the sections, the selection and the reported figures were right, and nothing panicked.
+- 400 books that had been saved by each of two earlier builds, c934bb4 and 2805f0a. All kept their order and numbers, and those from 2805f0a kept their whole plan.
+- Hand edits to book.json, such as unknown or repeated fields, and first lines in other scripts. Odd command lines, pipes, Ctrl-Z in a real shell, and resizing during a carry or a form.
+- Keys that are held down, typed ahead or delayed. In 5,000 hymns, holding ↓ for 6 seconds in a search leaves the index 10 seconds behind. Esc and then a letter, typed while O is searching, are both ignored. Neither lost any work.
+
+### Bug
+**1. If ← reaches the program in two parts, it moves a section and removes a hymn.** The key is three bytes, Esc [ D, and a poor remote connection can hold some of them up. That should be rare, and I made the delay myself.
+
+- Input: import examples/hymns.csv, and select hymn 6, "Of the Father's love begotten". Send the byte Esc, and 0.1 seconds later the bytes `[D`. A delay of 0.06 seconds is enough, and 0.03 isn't.
+- Right: the selection goes back a spread, or at worst nothing happens. Nobody asked to change the book.
+- Seen: Christmas is now before Advent, the hymn is removed, and the book is saved that way. The status line says "Removed" until the next key, and says nothing of the section. The u that it offers brings back only the hymn, so it takes a second u to mend the order. After quitting, neither can be undone.
+
+### For the owner to decide
+README.md or NOTES.md allows each of these. I tried them, and they could hurt.
+
+- **A real book is too long to be kept by printing it.** Arrange 650 hymns with O and let that be saved, have something else replace book.json, and press q. There's no warning before it quits. It prints 6,508 lines, and tmux, with its usual 2,000 lines of history, kept only the last 190 hymns. Output can't be sent to a file, since the program then won't start. Our order is left only in page-plan.txt, which is replaced the next time that the folder is opened. So this can lose work even if the window stays open.
+- **Adding a hymn can take a reading from the section before.** In examples/hymns.csv, with hymn 1 selected, add "Silent night", Christmas, 24 lines. It lands before "Isaiah 40", which closed Advent and is now in Christmas. o then puts that reading after two Christmas hymns. NOTES.md gives this rule for editing a theme, but not for adding a hymn.
+- **Correcting a theme's capitals or apostrophe does nothing, with no message.** Import two hymns on "lords supper", and edit each one's theme to "Lord's Supper". The form closes as if it had worked, and both are still on "lords supper", which is the running head.
+- **Ditto marks in a list that's typed by hand drop a hymn, with no warning.** Under `First line,Theme,Lines,Author`, take the rows `A,Praise,20,Watts`, `B,Praise,20,"`, `C,Praise,20,"` and `D,Praise,20,Wesley`. The book has A, B and D. That's how CSV is read, as C's row is inside the quotes, and a spreadsheet wouldn't write it.
+- **A search finds words only if they're next to each other.** The hint says "words of a first line", but `amazing sweet` doesn't find "Amazing grace! how sweet the sound". A member could think that the hymn is missing, and add it again.
+- **Ctrl-C keeps a trial move.** Pick up hymn 1, press ↓ twice, and then Ctrl-C. It's saved as hymn 3, though it was never put down, and there's no undo in the next run.
