@@ -343,6 +343,58 @@ test "a copy is named after the screen has gone, if q comes during the save that
   })
 }
 
+fn our_copy_path(number: Int) -> Text { "ours/book-ours-{number}.json" }
+
+// Opens the folder, types the keys, and has someone replace book.json once that's been saved.
+fn start_and_be_replaced(keys: Str) -> (HostProcess, Book) {
+  program = start_hymnal()
+  program.type_text(keys)
+  wait(1s)
+  ours = saved_book()
+  write_file(book_path, their_book())
+  (program, ours)
+}
+
+fn their_longer_book() -> Text { book_of([hymn("Ride on", 5), hymn("Rejoice", 6)]).to_json() }
+
+test "if book.json has been replaced, q keeps our book in a file that opens as it was" {
+  with_book(() => {
+    (program, ours) = start_and_be_replaced("{swap_keys}*p\t\x157\t\x15yes\r")
+    expect titles(ours) == swapped and ours.pieces[1].is_pinned() and ours.setup.first_page == 7
+    program.type_text("q")
+    expect program.wait_for_exit(5s) == 1 and read_file(book_path) == their_book()
+    kept = read_file(our_copy_path(1)) else panic("our book isn't in a file")
+    expect screen(program).contains("book-ours-1.json")
+    expect not program.terminal_output().contains("first_line")
+
+    write_file("new/book.json", kept)
+    quit(start_hymnal("new"))
+    expect read_file("new/page-plan.txt") == plan.text(Edition.of(ours))
+    expect read_file("new/book.json") == ours.to_json()
+  })
+}
+
+test "so does closing the terminal, under the next number, but an ordinary meeting makes no file" {
+  with_book(() => {
+    (first, first_book) = start_and_be_replaced(swap_keys)
+    first.type_text("q")
+    expect first.wait_for_exit(5s) == 1
+
+    write_file(book_path, their_longer_book())
+    (second, second_book) = start_and_be_replaced(swap_keys)
+    second.signal(:hup)
+    expect second.wait_for_exit(5s) == 129 and titles(second_book) == "Rejoice Ride on"
+    expect read_file(our_copy_path(2)) == second_book.to_json()
+    expect read_file(our_copy_path(1)) == first_book.to_json()
+
+    write_file(book_path, their_longer_book())
+    third = start_hymnal()
+    third.type_text(swap_keys)
+    quit(third)
+    expect saved_order() == "Rejoice Ride on" and read_file(our_copy_path(3)) is none
+  })
+}
+
 table SavedFile | path: Str {
   book          | book_path
   plan          | plan_path
