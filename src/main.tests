@@ -404,10 +404,37 @@ table SavedFile | path: Str {
 type Happening = swap | delete(SavedFile) | damage(SavedFile) | put_back(SavedFile)
 type Meeting = List<Happening> where it.size <= 6
 
-test "whatever is done to the files, we leave with the book on the screen, saved or printed" (
+// Each way to end a meeting, with its exit code if the last save works, and if it fails.
+table Leaving | saved: Int | unsaved: Int {
+  quit        | 0          | 1
+  ctrl_c      | 130        | 1
+  terminate   | 143        | 143
+  hang_up     | 129        | 129
+}
+
+fn leave(program: HostProcess, leaving: Leaving) -> Int? {
+  match leaving {
+    :quit => program.type_text("q")
+    :ctrl_c => program.type_text("\x03")
+    :terminate => program.signal(:term)
+    :hang_up => program.signal(:hup)
+  }
+
+  program.wait_for_exit(5s)
+}
+
+test "whatever is done to the files, and however we leave, a file has the book on the screen" (
   meeting: Meeting,
+  leaving: Leaving,
+  earlier_copies: Set<CopyNumber>,
 ) {
   with_book(() => {
+    var copies = Map<Int, Text>()
+    for number in earlier_copies {
+      copies[number] = "earlier"
+      write_file(our_copy_path(number), "earlier")
+    }
+
     program = start_hymnal()
     wait(1s)
     first_copies = SavedFile.all.map(file => read_file(file.path) else panic("it's saved"))
@@ -426,15 +453,25 @@ test "whatever is done to the files, we leave with the book on the screen, saved
     }
 
     found = read_file(book_path)
-    program.type_text("q")
+    exit_code = leave(program, leaving)
+    power_loss()
     if found is none or found == shown.to_json() {
-      expect program.wait_for_exit(5s) == 0 and saved_book() == shown
+      expect exit_code == leaving.saved and saved_book() == shown
       expect read_file(plan_path) == plan.text(Edition.of(shown))
     } else {
       // That may be someone else's work, so quitting mustn't erase it either.
-      expect program.wait_for_exit(5s) == 1 and read_file(book_path) == found
-      expect program.stdout().replace("\r", "").contains(shown.to_json())
+      expect exit_code == leaving.unsaved and read_file(book_path) == found
+      var number = 1
+      while copies.has(number) { number += 1 }
+      copies[number] = shown.to_json()
+      expect program.terminal_output().contains("book-ours-{number}.json")
     }
+
+    for number in 1..=5 {
+      expect read_file(our_copy_path(number)) == copies.get(number)
+    }
+
+    expect not program.terminal_output().contains("first_line")
   })
 }
 
