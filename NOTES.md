@@ -9,7 +9,7 @@ None.
 3. Hymn numbers run 1, 2, 3 without gaps, and the index lists every hymn once, under its number.
 4. Nothing is printed on top of anything else or before the first page, and the waste that's shown is the space that's really blank.
 5. Moving things never loses, repeats or alters a hymn, removing one leaves the rest as they were, and the hymns of a theme stay together.
-6. Work that was saved is never lost, and we're told when it couldn't be saved.
+6. Work that was saved is never lost: if the folder can be written, the program ends with our book in a file there. We're told when it couldn't be saved.
 7. Saving our book never erases a different one that it finds in book.json.
 8. Every book that opened before still opens, with the same order, names and numbers.
 9. Arranging never makes the book end later.
@@ -53,7 +53,7 @@ None.
 - A range of five-digit pages is cut short on the screen, but not in the plan. So is a pinned hymn's five-digit number.
 - A blank first page is a gap, which g finds at the first piece. A hymn fits a gap if its words do and its setting is printed before the gap on that spread. Any lines that it would skip to keep its own tune whole count as part of it.
 - No key waits for its save. Changes are saved twice a second, before Ctrl-Z suspends the program, and at exit. Quitting leaves a piece that's being carried where it is. Undo doesn't outlast the run.
-- If the last save fails, the book is printed so that it can be kept, and the exit code is 1.
+- If the last save fails, the exit code is 1, unless a signal ended the run. If book.json doesn't have our book by then, or can't be read, the book is kept as book-ours-N.json, with the lowest free N from 1, and the message names that file. The book is printed instead if that file can't be written, or if book.json does have it, as when only the plan couldn't be saved.
 - Only one copy of the program can have a folder open. A book.json that can't be read, or in which a theme's hymns aren't together, is refused and left alone.
 - Before a save replaces a book.json that holds anything but the book that was last read or saved, its bytes are kept as book-other-N.json, with the lowest free N from 1. If it can't be read or kept, it's left alone and the save has failed. The latest copy is named on the screen for the rest of the run, and in a message at exit.
 - No copy is made of a missing book.json, of the same book with other spacing, or of what a failed save of ours left there. Trying a failed save again doesn't make a second copy.

@@ -83,15 +83,35 @@ fn report_copy() {
   }
 }
 
+// The last save has failed, so this may be the only copy of the book. Returns where it now is.
+fn keep_elsewhere(folder: Path, book: Book) -> LogLine {
+  claim store.rescue(_, book) called
+
+  rescued = store.rescue(folder, book) catch _ { none }
+  if rescued is some(name) { return "our book is kept as {name}" }
+  Console.print(book.to_json())
+  "{store.book_file} is printed above"
+}
+
 fn run(options: Options) -> ui.Ending {
   // Nothing is saved over a book that's open in another window, or that couldn't be read.
   claim before store.save_changes(_, _) { store.lock returned _ and store.load returned _ }
   claim before store.save_at_exit(_, _) { store.lock returned _ and store.load returned _ }
+  claim before store.rescue(_, _) { store.lock returned _ and store.load returned _ }
 
   // It doesn't end cleanly unless the last save worked.
   claim if succeeds { store.save_at_exit returned _ }
 
-  claim never uses files except [files.read, store.lock, store.save_changes, store.save_at_exit]
+  // If it didn't, there's a try at keeping the book in another file.
+  claim after store.save_at_exit(_, _) failed { store.rescue called }
+
+  claim never uses files except [
+    files.read,
+    store.lock,
+    store.save_changes,
+    store.save_at_exit,
+    store.rescue,
+  ]
 
   folder = options.folder.path()
   _lock = store.lock(folder) catch e {
@@ -111,9 +131,9 @@ fn run(options: Options) -> ui.Ending {
   with store.Files = take contents {
     ending = run_on_screen(folder, edit app)
     store.save_at_exit(folder, app.edition) catch e {
-      Console.print(app.book().to_json())
+      outcome = keep_elsewhere(folder, app.book())
       report_copy()
-      fail Failure { message: "can't save, so {store.book_file} is printed above: {e}" }
+      fail Failure { message: "can't save, so {outcome}: {e}" }
     }
 
     report_copy()

@@ -172,7 +172,7 @@ test "a plan that can't be written is reported, and doesn't hold up the book" {
       () => saved_order() == swapped and screen(program).contains("Not saved"),
     )
     program.type_text("q")
-    expect program.wait_for_exit(5s) == 1
+    expect program.wait_for_exit(5s) == 1 and read_file(our_copy_path(1)) is none
   })
 }
 
@@ -201,7 +201,7 @@ test "a full disk is shown until a save works" {
   })
 }
 
-test "a book that can't be saved at the end is printed" {
+test "a book that can't be saved in any file at the end is printed" {
   with_book(() => {
     program = start_hymnal()
     set_disk_fault(:full)
@@ -278,7 +278,8 @@ test "a book.json that can't be kept is left alone, and that's a failed save" {
     expect screen(program).contains("Not saved") and read_file(book_path) == their_book()
 
     program.type_text("q")
-    expect program.wait_for_exit(5s) == 1 and program.stdout().contains("Be thou my vision")
+    expect program.wait_for_exit(5s) == 1
+    expect titles(Book.from_json(read_file(our_copy_path(1)) else "")) == swapped
     expect read_file(book_path) == their_book() and not screen(program).contains("someone else had")
   })
 }
@@ -472,6 +473,25 @@ test "whatever is done to the files, and however we leave, a file has the book o
     }
 
     expect not program.terminal_output().contains("first_line")
+  })
+}
+
+test "whatever fails as our book is kept, it ends in a whole file that's named, or is printed" {
+  with_book(() => {
+    (program, ours) = start_and_be_replaced(swap_keys)
+    var exit_code: Int? = none
+    simulate(() => {
+      program.type_text("q")
+      exit_code = program.wait_for_exit(1m)
+    })
+
+    power_loss()
+    (kept, output) = (read_file(our_copy_path(1)), program.terminal_output().replace("\r", ""))
+    expect read_file(book_path) == their_book() and (kept is none or kept == ours.to_json())
+    if exit_code == 1 {
+      expect output.contains(ours.to_json())
+        or (kept is not none and output.contains("kept as book-ours-1.json"))
+    }
   })
 }
 

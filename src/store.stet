@@ -112,6 +112,24 @@ pub fn save_at_exit(folder: Path, edition: Edition) {
   save_plan(folder, edition)
 }
 
+// For when the last save has failed. Returns the name of the new file that has our book, or none if
+// book.json has it after all, as it does if only the plan couldn't be saved.
+pub fn rescue(folder: Path, book: Book) -> Text? {
+  claim if succeeds and result is none { is_in_book_file(_, book) returned true }
+  claim if succeeds and result is not none { io.save_new returned _ }
+  claim never uses files except [files.read, io.save_new]
+
+  if is_in_book_file(folder, book) { return none }
+  name = free_copy_name(folder, "ours")
+  io.save_new("{folder}/{name}", book.to_json())
+  name
+}
+
+// A book.json that can't be read is no place to leave our book.
+fn is_in_book_file(folder: Path, book: Book) -> Bool {
+  (read_book(folder) is some(found) and Book.from_json(found) == book) catch _ { false }
+}
+
 fn save_book(folder: Path, book: Book) {
   // Whatever was found in the file is our own, or has been kept byte for byte.
   claim before write(_, _, _, _) {
@@ -140,16 +158,16 @@ fn keep(folder: Path, found: [u8]) {
     return Files.record_copy(name)
   }
 
-  name = free_copy_name(folder)
+  name = free_copy_name(folder, "other")
   Files.begin_copy(name)
   io.save_new("{folder}/{name}", found)
   Files.record_copy(name)
 }
 
-fn free_copy_name(folder: Path) -> Text {
+fn free_copy_name(folder: Path, whose: Str) -> Text {
   var number = 1
   loop {
-    name = "book-other-{number}.json"
+    name = "book-{whose}-{number}.json"
     if not io.exists("{folder}/{name}") { return name }
     number += 1
   }
