@@ -737,3 +737,59 @@ test "a book that was saved earlier cuts a tune as it did, until it's told to ke
     expect plan_has(whole)
   })
 }
+
+const example_list: [u8] = embed "../examples/hymns.csv"
+
+// Imports the example, and selects hymn 6, which is the first for Christmas.
+fn start_on_example() -> (HostProcess, Book) {
+  write_file("list.csv", example_list)
+  remove_file(book_path)
+  program = start_hymnal("ours --import list.csv")
+  program.type_text("i6\r")
+  wait(1s)
+  (program, saved_book())
+}
+
+test "an arrow key that arrives in two parts doesn't change the book" {
+  (front, rest) = each(("\x1b", "[D"), ("\x1b[", "D"), ("\x1b", "OD"), ("\x1b", "[B"))
+  (delay, opening) = (each(100ms, 500ms), each("", "e"))
+  with_book(() => {
+    (program, imported) = start_on_example()
+    program.type_text(opening + front)
+    wait(delay)
+    program.type_text(rest)
+    wait(2s)
+
+    // This submits the form if it's still open, and otherwise opens it first.
+    program.type_text(if screen(program).contains("Edit the hymn") { "\r" } else { "e\r" })
+    program.type_text("u")
+    wait(1s)
+    expect saved_book() == imported and screen(program).contains("There's nothing to undo.")
+  })
+}
+
+test "[ works two seconds after Esc, and u works straight after it" {
+  with_book(() => {
+    (program, imported) = start_on_example()
+    program.type_text("\x1b")
+    wait(2s)
+    program.type_text("[")
+    expect becomes_true(1s, () => saved_book().pieces[0].theme() == "Christmas")
+    program.type_text("\x1b")
+    wait(100ms)
+    program.type_text("u")
+    expect becomes_true(1s, () => saved_book() == imported)
+  })
+}
+
+test "Esc by itself is answered in about 50 ms" {
+  with_book(() => {
+    program = start_hymnal()
+    program.type_text("?")
+    wait(each(100ms, 480ms))
+    expect screen(program).contains("Esc closes this.")
+    program.type_text("\x1b")
+    wait(55ms)
+    expect not screen(program).contains("Esc closes this.")
+  })
+}
