@@ -793,3 +793,91 @@ test "Esc by itself is answered in about 50 ms" {
     expect not screen(program).contains("Esc closes this.")
   })
 }
+
+// What terminals send for a key, a click or a paste.
+table Code    | bytes: Str {
+  left        | "\x1b[D"
+  down        | "\x1b[B"
+  keypad_left | "\x1bOD"
+  ctrl_left   | "\x1b[1;5D"
+  shift_left  | "\x1bO1;2D"
+  rxvt_up     | "\x1bOa"
+  delete      | "\x1b[3~"
+  console_f4  | "\x1b[[D"
+  click       | "\x1b[<0;9;15M"
+  old_click   | "\x1b[M D*"
+  paste       | "\x1b[200~Deo]\x1b[201~"
+  accent      | "é"
+}
+
+table Opening | keys: Str {
+  order       | ""
+  carrying    | " \x1b[B"
+  form        | "e"
+  index       | "i"
+  help        | "?"
+}
+
+// A part of a code: how many bytes it has, and how long the rest is held up.
+data Part { size: PartSize, delay_ms: Delay }
+type PartSize = Int where 1 <= it <= 4
+type Delay = Int where 0 <= it <= 999
+type Parts = List<Part> where 1 <= it.size <= 4
+
+// Returns the screen and the book, some time after `send` has been called in a new folder. A change
+// is waiting to be saved by then.
+fn outcome(folder: Str, opening: Opening, send: fn(HostProcess)) -> (Text, Text?) {
+  book = book_of([hymn("a", 20, "Lent"), hymn("b", 20), hymn("c", 20), hymn("d", 20)])
+  write_file("{folder}/book.json", book.to_json())
+  program = start_hymnal(folder)
+  wait(400ms)
+  program.type_text("\x1b[B*{opening.keys}")
+  send(program)
+  wait(3s)
+  shown = screen(program)
+  program.signal(:kill)
+  (shown, read_file("{folder}/book.json"))
+}
+
+fn expect_no_other_job(code: Code, opening: Opening, send: fn(HostProcess)) {
+  with_book(() => {
+    found = outcome("parts", opening, send)
+    allowed = ["", "\x1b", code.bytes]
+    expect allowed.any(
+      keys => found == outcome("{keys.size}", opening, other => other.type_text(keys))
+    )
+  })
+}
+
+test "a key that arrives in any parts within a second does its own job, or Esc's, or nothing" (
+  code: Code,
+  parts: Parts,
+  opening: Opening,
+) {
+  set_time_limit(120s)
+  expect_no_other_job(code, opening, program => {
+    var rest = code.bytes.bytes, time_left = 999
+    for part in parts {
+      if part.size >= rest.size { break }
+      program.type_bytes(rest[..part.size])
+      rest = rest[part.size..]
+      delay = min(part.delay_ms, time_left)
+      wait(Duration.from_ms(delay))
+      time_left -= delay
+    }
+
+    program.type_bytes(rest)
+  })
+}
+
+test "that's so if a slow save keeps the rest of the key from being read for several seconds" {
+  (code, size) = each((Code.left, 1), (Code.delete, 3), (Code.shift_left, 1), (Code.shift_left, 3))
+  expect_no_other_job(code, :form, program => {
+    set_disk_fault(:slow(2s))
+    program.type_text(code.bytes[..size])
+    wait(300ms)
+    program.type_text(code.bytes[size..])
+    wait(10s)
+    set_disk_fault(:ok)
+  })
+}
