@@ -1,7 +1,7 @@
 # Notes
 
 ## Open questions
-None.
+- Should a slow Alt key be covered by rule 15? A terminal sends Alt-u as Esc and u, which is just what's sent for Esc and then u, and the ticket says that has to undo. So if a connection holds up the second part of an Alt key, it counts as Esc and the plain key. No command needs Alt.
 
 ## Rules that must always hold
 1. Nobody turns a page during a hymn that fits on two facing pages.
@@ -18,6 +18,7 @@ None.
 12. With Keep tunes whole at yes, every printed tune that's no taller than a page is wholly on one page.
 13. With Keep tunes whole at no, every book is laid out as it was before there was such a field.
 14. Changing Keep tunes whole never changes the order of the pieces, or a hymn's number.
+15. A key that arrives in parts within a second never runs another key's command, apart from Esc's, and none of its later bytes is typed into a field.
 
 ## Other rules
 - A new book has 40 lines on a page and starts on page 1. Odd pages are on the right, so page 1 faces nothing, and stays blank if the first piece needs two pages.
@@ -52,6 +53,7 @@ None.
 - The index goes word by word, ignores case, accents, punctuation and invisible characters, and counts "A" and "The". Letters such as ø and æ come after z. Only a space or a dash parts two words.
 - A range of five-digit pages is cut short on the screen, but not in the plan. So is a pinned hymn's five-digit number.
 - A blank first page is a gap, which g finds at the first piece. A hymn fits a gap if its words do and its setting is printed before the gap on that spread. Any lines that it would skip to keep its own tune whole count as part of it.
+- The second that's allowed for a slow key starts again at each of its parts, and doesn't count time that's spent saving or searching.
 - No key waits for its save. Changes are saved twice a second, before Ctrl-Z suspends the program, and at exit. Quitting leaves a piece that's being carried where it is. Undo doesn't outlast the run.
 - If the last save fails, the exit code is 1, unless a signal ended the run. If book.json doesn't have our book by then, or can't be read, the book is kept as book-ours-N.json, with the lowest free N from 1, and the message names that file. The book is printed instead if that file can't be written, or if book.json does have it, as when only the plan couldn't be saved.
 - Only one copy of the program can have a folder open. A book.json that can't be read, or in which a theme's hymns aren't together, is refused and left alone.

@@ -9,6 +9,7 @@ import extra/term_ui as ui
 import ./app { App }
 import ./book { Book }
 import ./hymn_list
+import ./keyboard { WholeKeys }
 import ./store
 import ./view
 
@@ -46,11 +47,13 @@ fn save(folder: Path, edit app: App) {
 
 // Takes over the terminal, runs the view until it ends, and then puts the terminal back.
 fn run_on_screen(folder: Path, edit app: App) -> ui.Ending {
-  (ending, received) = terminal.full_screen(time_to_stop, screen => with ScreenIo = screen.io() {
-    ui.run(edit app, (edit draft, edit provider) => with ui.View = edit provider {
-      autosave(folder, edit draft)
-      view.show(edit draft)
-    })
+  (ending, received) = terminal.full_screen(time_to_stop, screen => {
+    with ScreenIo = screen.io(), keyboard.Keys = keyboard.Decoder.new(), ScreenIo = WholeKeys {} {
+      ui.run(edit app, (edit draft, edit provider) => with ui.View = edit provider {
+        autosave(folder, edit draft)
+        view.show(edit draft)
+      })
+    }
   }) catch e {
     fail Failure { message: "can't use the terminal: {e}" }
   }

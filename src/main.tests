@@ -8,7 +8,7 @@ import server/scenarios {
 import ./book { Book, PageSetup }
 import ./edition { Edition }
 import ./plan
-import ./samples { book_of, hymn, reading, titles }
+import ./samples { Code, book_of, hymn, reading, titles }
 
 with scenarios
 
@@ -792,22 +792,6 @@ test "Esc by itself is answered in about 50 ms" {
     wait(55ms)
     expect not screen(program).contains("Esc closes this.")
   })
-}
-
-// What terminals send for a key, a click or a paste.
-table Code    | bytes: Str {
-  left        | "\x1b[D"
-  down        | "\x1b[B"
-  keypad_left | "\x1bOD"
-  ctrl_left   | "\x1b[1;5D"
-  shift_left  | "\x1bO1;2D"
-  rxvt_up     | "\x1bOa"
-  delete      | "\x1b[3~"
-  console_f4  | "\x1b[[D"
-  click       | "\x1b[<0;9;15M"
-  old_click   | "\x1b[M D*"
-  paste       | "\x1b[200~Deo]\x1b[201~"
-  accent      | "é"
 }
 
 table Opening | keys: Str {
