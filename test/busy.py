@@ -13,6 +13,8 @@ import struct
 import termios
 import time
 
+DOWN = "\x1b[B"
+
 
 class Hymnal:
     """The program, on a terminal of its own."""
@@ -98,15 +100,40 @@ def lacks_first_hymn(name="book.json"):
     return len(hymns) == 4999 and "Hymn 1" not in hymns
 
 
-import_book("sections", 25)
-with open_copy("sections") as hymnal:
-    hymnal.press("D", 0.05)
-    hymnal.press("O", 0.95)
-    assert lacks_first_hymn(), "D wasn't saved within a second"
-
-for how in [signal.SIGHUP, signal.SIGTERM]:
-    with open_copy("sections") as hymnal:
+def check_saved_soon(folder, keys):
+    with open_copy(folder) as hymnal:
         hymnal.press("D", 0.05)
-        hymnal.press("O", 0.5)
+        hymnal.press(keys, 0.95)
+        assert lacks_first_hymn(), f"D wasn't saved within a second, before {keys[:9]!r}"
+
+
+def check_stopped(folder, keys, how):
+    with open_copy(folder) as hymnal:
+        hymnal.press("D", 0.05)
+        hymnal.press(keys, 0.5)
         hymnal.stop(how)
-        assert lacks_first_hymn(), how
+        assert lacks_first_hymn(), f"D was lost at {how.name}, after {keys[:9]!r}"
+
+
+def check_kept(folder, keys, how):
+    """Only the last save can keep our book once book.json has been replaced."""
+    with open_copy(folder) as hymnal:
+        hymnal.press("D", 1)
+        hymnal.press(keys, 0.2)
+        with open("ours/book.json", "w") as file:
+            file.write("theirs")
+        hymnal.stop(how)
+        assert lacks_first_hymn("book-ours-1.json")
+
+
+import_book("sections", 25)
+import_book("one-section", 5000)
+
+# These are the ways to keep it busy: a search, and keys that come faster than they're handled.
+for folder, keys in [
+        ("sections", "O"), ("sections", "OOO"), ("one-section", DOWN + "ooo"),
+        ("sections", "ihymn" + DOWN * 1200)]:
+    check_saved_soon(folder, keys)
+    for how in [signal.SIGHUP, signal.SIGTERM]:
+        check_stopped(folder, keys, how)
+        check_kept(folder, keys, how)
