@@ -6,6 +6,7 @@ import io
 import screen_io { ScreenIo }
 import terminal
 import extra/term_ui as ui
+import extra/tui
 import ./app { App }
 import ./book { Book }
 import ./hymn_list
@@ -31,11 +32,21 @@ type Failure { message: LogLine }
 fn autosave(folder: Path, edit app: App) {
   if ui.every("save", save_interval) { save(folder, edit app) }
 
-  // Ctrl-Z suspends the program, and the timer with it.
+  // The timer also waits for all of the keys that came together.
   ui.intercept_keys(event => {
-    if event is :key(:char('z'), :ctrl) { save(folder, edit app) }
+    is_overdue = app.last_save is some(time) and Clock.monotonic() - time > save_interval
+    if is_overdue or holds_up_the_timer(event, app) { save(folder, edit app) }
     false
   })
+}
+
+// Ctrl-Z suspends the program, and a search may take several seconds.
+fn holds_up_the_timer(event: tui.Event, app: App) -> Bool {
+  match event {
+    :key(:char('z'), :ctrl) => true
+    :key(:char('o' | 'O'), _) => app.screen is :order
+    else => false
+  }
 }
 
 // The meeting can go on after a failure, which stays on the screen until a save works.
@@ -43,10 +54,12 @@ fn save(folder: Path, edit app: App) {
   app.save_failure = none
   store.save_changes(folder, app.edition) catch e { app.save_failure = "{e}" }
   app.kept_copy = store.Files.kept()
+  app.last_save = Clock.monotonic()
 }
 
 // Takes over the terminal, runs the view until it ends, and then puts the terminal back.
 fn run_on_screen(folder: Path, edit app: App) -> ui.Ending {
+  app.last_save = Clock.monotonic()
   (ending, received) = terminal.full_screen(time_to_stop, screen => {
     with ScreenIo = screen.io(), keyboard.Keys = keyboard.Decoder.new(), ScreenIo = WholeKeys {} {
       ui.run(edit app, (edit draft, edit provider) => with ui.View = edit provider {

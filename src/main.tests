@@ -140,6 +140,19 @@ test "a change that's made just before Ctrl-Z outlasts a power cut" {
   })
 }
 
+test "a change is saved before a search begins, but not at each o that's typed into a field" {
+  (keys, expected) = each(("o", swapped), ("O", swapped), ("ao", original), ("iO", original))
+  with_book(() => {
+    program = start_hymnal()
+    expect becomes_true(1s, () => plan_has("Abide"))
+
+    // The timer's next save is due a second after the start, which is 200 ms from now.
+    program.type_text("{swap_keys}{keys}")
+    wait(100ms)
+    expect saved_order() == expected
+  })
+}
+
 // The event loop handles some of these itself.
 test "no control key, on any screen, keeps a change from being saved within a second" {
   opening = each("", " ", "i", "a", "?")
@@ -786,7 +799,7 @@ test "Esc by itself is answered in about 50 ms" {
   with_book(() => {
     program = start_hymnal()
     program.type_text("?")
-    wait(each(100ms, 480ms))
+    wait(each(80ms, 200ms))  // After the first of these, the save's timer falls in the 50 ms.
     expect screen(program).contains("Esc closes this.")
     program.type_text("\x1b")
     wait(55ms)
