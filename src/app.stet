@@ -1,4 +1,5 @@
 // The state of the interface, and what the user can do to it. It knows nothing of keys or files.
+import cores
 import ./arranging
 import ./book { Book, Direction }
 import ./edition { Edition }
@@ -180,19 +181,23 @@ spec fn is_arranged(after: Layout, before: Layout) -> Bool {
       or any order: [Size] { arranging.is_arranged_by(after.book, before.book, order) })
 }
 
+// This search and the next run on another thread, so that a signal can cut them short.
 pub fn App.arrange_section(edit self) {
   claim is_arranged(@edition.layout, (old @edition).layout)
 
   if @current() is none { return }
   (start, end) =
     @book().section_at(@selected) else return @notice.add("This reading isn't in a section.")
-  @arrange(search.for_section(@book(), start, end), end)
+  book = @book()
+  @arrange(cores.compute(() => search.for_section(book, start, end)) else return, end)
 }
 
 pub fn App.arrange_book(edit self) {
   claim is_arranged(@edition.layout, (old @edition).layout)
 
-  if @current() is not none { @arrange(search.for_book(@book()), @book().pieces.size) }
+  if @current() is none { return }
+  book = @book()
+  @arrange(cores.compute(() => search.for_book(book)) else return, book.pieces.size)
 }
 
 // Takes the order if it's shorter. `end` is the position after the pieces that were arranged.

@@ -4,6 +4,7 @@
 import cli
 import io
 import screen_io { ScreenIo }
+import tasks
 import terminal
 import extra/term_ui as ui
 import extra/tui
@@ -57,12 +58,23 @@ fn save(folder: Path, edit app: App) {
   app.last_save = Clock.monotonic()
 }
 
+// The event loop would first handle all of the keys that it has read. That can take longer than
+// `time_to_stop`, and then there would be no last save.
+fn stop_if_signaled() {
+  ui.intercept_keys(_ => {
+    is_signaled = not tasks.yield_now()
+    if is_signaled { ui.quit() }
+    is_signaled
+  })
+}
+
 // Takes over the terminal, runs the view until it ends, and then puts the terminal back.
 fn run_on_screen(folder: Path, edit app: App) -> ui.Ending {
   app.last_save = Clock.monotonic()
   (ending, received) = terminal.full_screen(time_to_stop, screen => {
     with ScreenIo = screen.io(), keyboard.Keys = keyboard.Decoder.new(), ScreenIo = WholeKeys {} {
       ui.run(edit app, (edit draft, edit provider) => with ui.View = edit provider {
+        stop_if_signaled()
         autosave(folder, edit draft)
         view.show(edit draft)
       })
