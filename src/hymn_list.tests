@@ -41,6 +41,22 @@ test "an apostrophe doesn't split a section, nor a full stop a tune" {
   expect document.contains("Page 2 (left): Praise\n  lines 1–20     3 Praise him")
 }
 
+test "an invisible character doesn't split a section or a tune" {
+  (theme, tune) = each(("Advent\u{200b}", "Slane\u{200b}"), ("Ad\u{ad}vent", "Sl\u{ad}ane"))
+  book = read("""
+    First line,Theme,Lines,Tune,Tune lines
+    A,Advent,20,Slane,8
+    B,Easter,20,,
+    C,{theme},20,{tune},8
+    """)
+  expect titles(book) == "A C B"
+  expect book.pieces[1].value == hymn("C", 20, "Advent", Tune { name: "Slane", lines: 8 })
+
+  document = plan.text(Edition.of(book))
+  expect document.starts_with("3 hymns, 2 pages, 8 lines wasted, 1 tune shared")
+  expect document.contains("lines 21–32    2 C (words only, to the tune at 1)\n  lines 33–40 ")
+}
+
 test "an accent still tells two tunes apart" {
   book = read("""
     First line,Theme,Lines,Tune,Tune lines

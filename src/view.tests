@@ -381,6 +381,25 @@ test "a saved book with two spellings keeps both, until one is typed in a third 
   expect desk.app.book().pieces[1].value == hymn("Let us", 9, "Lord's Supper")
 }
 
+test "a saved book whose names differ by an invisible character opens and is edited as it was" {
+  saved = Book.from_json(
+    `{"setup": {"page_lines": 40, "first_page": 1}, "pieces": [`
+      + `{"kind": "hymn", "first_line": "A", "theme": "Advent", "lines": 20,`
+      + `"tune": {"name": "Slane", "lines": 8}},`
+      + `{"kind": "hymn", "first_line": "B", "theme": "Easter", "lines": 20},`
+      + `{"kind": "hymn", "first_line": "C", "theme": "Advent\u200b", "lines": 20,`
+      + `"tune": {"name": "Slane\u200b", "lines": 8}}]}`
+  )
+  var desk = Desk.new(saved)
+  expect desk.order() == "A B C" and desk.shows("0 tunes shared")
+  expect [0, 1, 2].map(at => saved.section_at(at)) == [(0, 1), (1, 2), (2, 3)]
+  expect saved.pieces[2].value
+    == hymn("C", 20, "Advent\u{200b}", Tune { name: "Slane\u{200b}", lines: 8 })
+
+  desk.press("{end}e\r")
+  expect desk.app.screen is :order and desk.app.book() == saved
+}
+
 test "the page setup lays the book out again" {
   expect after("p{clear_field}50\t{clear_field}7\r").shows("4 Rise Easter 13 7")
   expect after("p{clear_field}9\r").shows("Lines a page must be a number from 10 to 999.")
