@@ -1,3 +1,5 @@
+import ./first_lines
+import ./layout { Layout }
 import ./samples { Sketch, book_of, hymn }
 
 fn parsed(first_line: Str, theme: Str, lines: Str, tune: Str = "", tune_lines: Str = "") -> Piece {
@@ -15,6 +17,34 @@ test "spaces are tidied, and a known theme or tune keeps its spelling" {
     == hymn("O come, O come", 12, "Advent", Tune { name: "Slane", lines: 4 })
   expect parsed("x", "Lent", "12", "SLANE", "6")
     == hymn("x", 12, "Lent", Tune { name: "Slane", lines: 6 })
+}
+
+test "each invisible character that the index ignores is ignored anywhere in a name, or refused" {
+  noel = hymn("Noël", 9, "Noël Eve", Tune { name: "Noël Eve", lines: 4 })
+  (names, layout) = (Names.of(book_of([noel])), Layout.of(book_of([noel])))
+  index = first_lines.index_of(layout)
+
+  // It may be between a letter and its accent, or have spaces on both sides.
+  pattern = each("_Noël Eve", "N_oël Eve", "Noe_\u{308}l Eve", "Noël _ Eve", "Noël Eve _")
+  for code in 0..0x110000 {
+    char = Char.of(u32(code)) else continue
+    if not unicode.is_default_ignorable(char) { continue }
+    name = pattern.replace("_", "{char}")
+    expect first_lines.search(index, layout, name).size == 1
+    var typed = from_piece(noel)
+    (typed[:theme], typed[:tune]) = (name, name)
+    if char.is_unsafe_to_print() {
+      expect parse_hymn(typed, names) fails Mistake { field: :theme, .. }
+    } else {
+      expect parse_hymn(typed, names) == noel and theme_key(typed) == theme_key(from_piece(noel))
+    }
+  }
+}
+
+test "a mark that changes the direction of text is refused, though it's invisible" {
+  mark = each("\u{200e}", "\u{202e}", "\u{2066}")
+  expect parsed("x", "Advent{mark}", "9") fails Mistake { field: :theme, .. }
+  expect parsed("x", "Advent", "9", "Slane{mark}") fails Mistake { field: :tune, .. }
 }
 
 test "a mistake names its field" {
