@@ -35,7 +35,7 @@
 - Two hymns share a tune only if its name and its Tune lines are both the same. Of those on a spread, the first prints it, even if they're on the same page.
 - The status line names all of a tune's other hymns, and adds the height of any setting that differs from the selected hymn's. It wraps onto three rows at most, and so does a message there.
 - A blank Tune lines takes the height of the tune's first use, not counting the hymn that's being edited.
-- A theme or a tune that's typed or imported takes the spelling that the book already has. Matching ignores case, extra spaces, full stops and apostrophes (' ‘ ’ ʼ). Accents and other signs tell names apart, and so does a missing space, as in "St.Anne".
+- A theme or a tune that's typed or imported takes the spelling that the book already has. Matching ignores case, extra spaces, full stops, apostrophes (' ‘ ’ ʼ) and the invisible characters that the index ignores, such as a zero-width space or a soft hyphen. A name with a control character, or a mark that changes the direction of text, is refused. Accents and other signs tell names apart, and so does a missing space, as in "St.Anne".
 - A saved book that spells one name in two ways has two names. There, a name that's typed exactly as one of them keeps that spelling, and any other match takes the first in the running order. The hymn that's being edited counts for both. If no other hymn has a matching name, it's spelled as it's typed.
 - A hymn moves only within its section. Editing its theme takes it to the nearer end of that section, or starts a new one. If it lands just before a reading, that reading then moves with its section.
 - When a section moves, a reading goes with the hymn before it, whatever Theme it was imported with. Readings at the very front stay there.

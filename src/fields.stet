@@ -24,8 +24,13 @@ pub fn Mistake.message(self) -> Text { "{@field.label} {@problem}." }
 
 // Two themes, or two tunes, match if they have the same key.
 fn name_key(name: Str) -> Text {
-  var kept = ""
-  for char in unicode.name_key(name).chars {
+  // Invisible characters go first, since one may stand between a letter and its accent.
+  var visible = "", kept = ""
+  for char in name.chars {
+    if not unicode.is_default_ignorable(char) { visible.push_char(char) }
+  }
+
+  for char in unicode.name_key(visible).chars {
     if char is not '.' | '\'' | '‘' | '’' | 'ʼ' { kept.push_char(char) }
   }
 
