@@ -1,6 +1,7 @@
 // A Session runs the view with no terminal.
 import ./book { Book, PageSetup }
 import ./pieces { Piece }
+import ./plan
 import ./samples {
   book_of, has_themes_together, hymn, pinned, reading, slane_16, titles, whole_tunes,
 }
@@ -200,6 +201,30 @@ fn on_full_pages(pieces: [Piece], keys: Str, first_page: book.FirstPage = 2) -> 
   var desk = Desk.new(book_of(pieces, PageSetup { page_lines: 40, first_page }))
   desk.press(keys)
   desk
+}
+
+fn with_twins(following: [Piece], keys: Str) -> Desk {
+  amen = reading("Amen", 5)
+  on_full_pages([hymn("A", 30), amen, amen] + following, keys, first_page: 1)
+}
+
+test "f takes a reading past its twin, to the next gap" {
+  var desk = with_twins([hymn("B", 60), hymn("C", 60)], "{down}f")
+  expect desk.order() == "A Amen B Amen C" and desk.app.selected == 3
+  expect plan.text(desk.app.edition).contains("(continued)\n  lines 21–25    ¶ Amen\n")
+  expect desk.app.current()?.first_page == 3
+  expect desk.rows.has("Moved into a gap. The waste was 20, and is now 20.")
+  desk.press("u")
+  expect desk.order() == "A Amen Amen B C"
+}
+
+test "f refuses if the only other gap is its twin's place" {
+  (selecting, position) = each((down, 1), (down + down, 2))
+  var desk = with_twins([hymn("B", 60)], "{selecting}f")
+  expect desk.rows.has("No other gap that it may go to is big enough.")
+  expect desk.order() == "A Amen Amen B" and desk.app.selected == position
+  desk.press("u")
+  expect desk.shows("There's nothing to undo.")
 }
 
 test "o arranges a section as one step of undo, and the same piece stays selected" {
