@@ -145,3 +145,32 @@ test "a hymn in a gap doesn't bring in the next by lending it a shorter setting"
   _ = book.move(2, 1)
   expect Layout.of(book).placements[2].first_page == 4
 }
+
+// With so few pieces to choose from, neighbors are often identical.
+type Stock = amen | pinned_amen | chorus | long_hymn
+
+fn Stock.piece(self) -> pieces.Piece {
+  match self {
+    :amen => reading("Amen", 2)
+    :pinned_amen => samples.pinned(reading("Amen", 2))
+    :chorus => hymn("Chorus", 3)
+    :long_hymn => hymn("Long", 14)
+  }
+}
+
+test "among identical pieces, it goes to the first gap in which the book would be different" (
+  stock: List<Stock>,
+  first_page: book.FirstPage,
+) {
+  order =
+    book_of(stock.first_items(12).map(it => it.piece()), PageSetup { page_lines: 10, first_page })
+  size = order.pieces.size
+  for from in 0..size {
+    places = List.filled_by(size - 1, step => Size((from + 1 + step) % size))
+    expect next_gap_for(order, from) == places.first_where(to => {
+      var moved = copy order
+      _ = moved.move(from, to)
+      moved != order and lands_in_a_gap(order, from, to)
+    })
+  }
+}
