@@ -53,6 +53,7 @@
 - The index goes word by word, ignores case, accents, punctuation and invisible characters, and counts "A" and "The". Letters such as ø and æ come after z. Only a space or a dash parts two words.
 - A range of five-digit pages is cut short on the screen, but not in the plan. So is a pinned hymn's five-digit number.
 - A blank first page is a gap, which g finds at the first piece. A hymn fits a gap if its words do and its setting is printed before the gap on that spread. Any lines that it would skip to keep its own tune whole count as part of it.
+- f passes over any place that would leave the order as it is, because the piece would pass only identical ones. A pinned piece isn't identical to an unpinned one.
 - The second that's allowed for a slow key starts again at each of its parts, and doesn't count time that's spent saving or searching.
 - No key waits for its own save. A change is in book.json within a second, whatever keys follow it. Changes are saved twice a second, before o or O begins a search, before Ctrl-Z suspends the program, and at exit. Quitting leaves a piece that's being carried where it is. Undo doesn't outlast the run.
 - SIGTERM or a closed terminal ends a search at once, and leaves the order as it was. Keys that haven't been handled by then are dropped.

@@ -26,10 +26,16 @@ pub fn next_gap_for(book: Book, from: Size) -> Size? {
     to = (from + step) % book.pieces.size
     if first <= to <= last
         and to < rest.placements.size
-        and rest.gap_before(to) >= rest.room_at(to, book.pieces[from]) {
+        and rest.gap_before(to) >= rest.room_at(to, book.pieces[from])
+        and changes_the_order(book, from, to) {
       return to
     }
   }
 
   none
+}
+
+// A piece that passes only its twins leaves the book as it was.
+fn changes_the_order(book: Book, from: Size, to: Size) -> Bool {
+  book.pieces[min(from, to)..max(from, to) + 1].any(piece => piece != book.pieces[from])
 }

@@ -211,7 +211,7 @@ fn with_twins(following: [Piece], keys: Str) -> Desk {
 test "f takes a reading past its twin, to the next gap" {
   var desk = with_twins([hymn("B", 60), hymn("C", 60)], "{down}f")
   expect desk.order() == "A Amen B Amen C" and desk.app.selected == 3
-  expect plan.text(desk.app.edition).contains("(continued)\n  lines 21–25    ¶ Amen\n")
+  expect plan.text(desk.app.edition).contains("(continued)\n  lines 21–25    Reading: Amen\n")
   expect desk.app.current()?.first_page == 3
   expect desk.rows.has("Moved into a gap. The waste was 20, and is now 20.")
   desk.press("u")
