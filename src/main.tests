@@ -489,6 +489,19 @@ test "whatever is done to the files, and however we leave, a file has the book o
   })
 }
 
+test "a signal that comes during the last save doesn't keep our book from a file" {
+  (first, second) = (each(Leaving.quit, Leaving.hang_up), each(Leaving.hang_up, Leaving.terminate))
+  with_book(() => {
+    (program, ours) = start_and_be_replaced(swap_keys)
+    set_disk_fault(:slow(200ms))
+    if first is :quit { program.type_text("q") } else { program.signal(:hup) }
+    wait(100ms)
+    exit_code = leave(program, second)
+    expect read_file(our_copy_path(1)) == ours.to_json()
+    if first is :quit { expect exit_code == second.unsaved }
+  })
+}
+
 test "whatever fails as our book is kept, it ends in a whole file that's named, or is printed" {
   with_book(() => {
     (program, ours) = start_and_be_replaced(swap_keys)
