@@ -4,12 +4,14 @@
 import cli
 import io
 import screen_io { ScreenIo }
+import sockets
 import tasks
 import terminal
 import extra/term_ui as ui
 import extra/tui
 import ./app { App }
 import ./book { Book }
+import ./edition { Edition }
 import ./hymn_list
 import ./keyboard { WholeKeys }
 import ./store
@@ -121,6 +123,21 @@ fn keep_elsewhere(folder: Path, book: Book) -> LogLine {
   "{store.book_file} is printed above"
 }
 
+fn last_save(folder: Path, edition: Edition) {
+  claim if succeeds { store.save_at_exit returned _ }
+
+  // If it fails, there's a try at keeping the book in another file.
+  claim after store.save_at_exit(_, _) failed { store.rescue(_, edition.layout.book) called }
+
+  store.save_at_exit(folder, edition) catch e {
+    outcome = keep_elsewhere(folder, edition.layout.book)
+    report_copy()
+    fail Failure { message: "can't save, so {outcome}: {e}" }
+  }
+
+  report_copy()
+}
+
 fn run(options: Options) -> ui.Ending {
   // Nothing is saved over a book that's open in another window, or that couldn't be read.
   claim before store.save_changes(_, _) { store.lock returned _ and store.load returned _ }
@@ -129,9 +146,6 @@ fn run(options: Options) -> ui.Ending {
 
   // It doesn't end cleanly unless the last save worked.
   claim if succeeds { store.save_at_exit returned _ }
-
-  // If it didn't, there's a try at keeping the book in another file.
-  claim after store.save_at_exit(_, _) failed { store.rescue called }
 
   claim never uses files except [
     files.read,
@@ -158,13 +172,13 @@ fn run(options: Options) -> ui.Ending {
   var app = App.new(book)
   with store.Files = take contents {
     ending = run_on_screen(folder, edit app)
-    store.save_at_exit(folder, app.edition) catch e {
-      outcome = keep_elsewhere(folder, app.book())
-      report_copy()
-      fail Failure { message: "can't save, so {outcome}: {e}" }
-    }
 
-    report_copy()
+    // The window may be closed just after q, and that mustn't cut the last save short.
+    (_, received) = sockets.until_signal([:term, :int, :hup, :quit], time_to_stop, () => {
+      tasks.uncanceled(forever, () => last_save(folder, app.edition))
+    })
+
+    if received is some(signal) { Signals.exit_with_signal(signal) }
     ending
   }
 }
