@@ -200,6 +200,16 @@ test "the work is saved when the terminal hangs up or the program is told to sto
   })
 }
 
+test "however it ends, the mouse and the marking of pastes are turned off again" {
+  with_book(() => {
+    program = start_hymnal()
+    _ = leave(program, each(Leaving.all))
+    for mode in ["1000", "1002", "1006", "2004", "1049"] {
+      expect program.terminal_output().split_text("\x1b[?{mode}").last()?.starts_with("l") == true
+    }
+  })
+}
+
 test "a full disk is shown until a save works" {
   with_book(() => {
     program = start_hymnal()

@@ -1,6 +1,6 @@
 #!/usr/bin/env python3
-"""Checks that work is saved while the built program is busy with a very large book. A simulated
-machine can't show that, since its computations take no time."""
+"""Checks that work is saved while the built program is busy with a very large book, or its terminal
+is frozen. A simulated machine can't show that, since its computations and output take no time."""
 import csv
 import fcntl
 import json
@@ -14,6 +14,10 @@ import termios
 import time
 
 DOWN = "\x1b[B"
+
+
+def without_control(path, flags):
+    return os.open(path, flags | os.O_NOCTTY)
 
 
 class Hymnal:
@@ -51,6 +55,11 @@ class Hymnal:
     def press(self, keys, then_wait=0):
         os.write(self.terminal, keys.encode())
         self.watch(then_wait)
+
+    def freeze(self):
+        """Stops the terminal from taking output, as a stalled connection does."""
+        with open(f"/proc/{self.child}/fd/1", "wb", opener=without_control) as output:
+            termios.tcflow(output, termios.TCOOFF)
 
     def close_terminal(self):
         if self.terminal:
@@ -126,8 +135,20 @@ def check_kept(folder, keys, how):
         assert lacks_first_hymn("book-ours-1.json")
 
 
+def check_kept_while_frozen(folder):
+    with open_copy(folder) as hymnal:
+        hymnal.press("D", 1)
+        hymnal.freeze()
+        hymnal.press(DOWN, 0.2)
+        with open("ours/book.json", "w") as file:
+            file.write("theirs")
+        hymnal.stop(signal.SIGTERM)
+        assert lacks_first_hymn("book-ours-1.json")
+
+
 import_book("sections", 25)
 import_book("one-section", 5000)
+check_kept_while_frozen("sections")
 
 # These are the ways to keep it busy: a search, and keys that come faster than they're handled.
 for folder, keys in [
