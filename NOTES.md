@@ -56,7 +56,7 @@
 - f passes over any place that would leave the order as it is, because the piece would pass only identical ones. A pinned piece isn't identical to an unpinned one.
 - The second that's allowed for a slow key starts again at each of its parts, and doesn't count time that's spent saving or searching.
 - No key waits for its own save. A change is in book.json within a second, whatever keys follow it. Changes are saved twice a second, before o or O begins a search, before Ctrl-Z suspends the program, and at exit. Quitting leaves a piece that's being carried where it is. Undo doesn't outlast the run.
-- SIGTERM or a closed terminal ends a search at once, and leaves the order as it was. Keys that haven't been handled by then are dropped. A signal that comes during the last save leaves it five seconds to finish.
+- SIGTERM or a closed terminal ends a search at once, and leaves the order as it was. Keys that haven't been handled by then are dropped. The last save comes before the terminal is put back, and has until five seconds after the first signal to finish.
 - If the last save fails, the exit code is 1, unless a signal ended the run. If book.json doesn't have our book by then, or can't be read, the book is kept as book-ours-N.json, with the lowest free N from 1, and the message names that file. The book is printed instead if that file can't be written, or if book.json does have it, as when only the plan couldn't be saved.
 - Only one copy of the program can have a folder open. A book.json that can't be read, or in which a theme's hymns aren't together, is refused and left alone.
 - Before a save replaces a book.json that holds anything but the book that was last read or saved, its bytes are kept as book-other-N.json, with the lowest free N from 1. If it can't be read or kept, it's left alone and the save has failed. The latest copy is named on the screen for the rest of the run, and in a message at exit.

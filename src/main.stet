@@ -4,7 +4,6 @@
 import cli
 import io
 import screen_io { ScreenIo }
-import sockets
 import tasks
 import terminal
 import extra/term_ui as ui
@@ -70,24 +69,82 @@ fn stop_if_signaled() {
   })
 }
 
-// Takes over the terminal, runs the view until it ends, and then puts the terminal back.
-fn run_on_screen(folder: Path, edit app: App) -> ui.Ending {
+// The event loop ends with a write to turn its modes off, which a frozen terminal would hold up
+// for good. After a signal that's left to `full_screen`, which turns them off too.
+data NoLastWrite {}
+
+NoLastWrite is ScreenIo {
+  forward size, palette, is_full_screen, hold, release, draw, read, wait_for_resize, suspend
+
+  fn write(self, text: Str) {
+    if not tasks.is_canceled() { ScreenIo.write(text) }
+  }
+}
+
+fn run_view(screen: terminal.Screen, folder: Path, edit app: App) -> ui.Ending {
   app.last_save = Clock.monotonic()
-  (ending, received) = terminal.full_screen(time_to_stop, screen => {
-    with ScreenIo = screen.io(), keyboard.Keys = keyboard.Decoder.new(), ScreenIo = WholeKeys {} {
+  with ScreenIo = screen.io(), ScreenIo = NoLastWrite {} {
+    with keyboard.Keys = keyboard.Decoder.new(), ScreenIo = WholeKeys {} {
       ui.run(edit app, (edit draft, edit provider) => with ui.View = edit provider {
         stop_if_signaled()
         autosave(folder, edit draft)
         view.show(edit draft)
       })
     }
+  }
+}
+
+// `rescued` is the name of the file that has our book in place of book.json.
+type Unsaved { reason: LogLine, rescued: Text? }
+
+Unsaved is Shown {
+  fn text(self) -> LogLine {
+    match @rescued {
+      some(name) => "can't save, so our book is kept as {name}: {@reason}"
+      none => "can't save, so {store.book_file} is printed above: {@reason}"
+    }
+  }
+}
+
+fn last_save(folder: Path, edition: Edition) {
+  claim if succeeds { store.save_at_exit returned _ }
+
+  // If it fails, there's a try at keeping the book in another file.
+  claim after store.save_at_exit(_, _) failed { store.rescue(_, edition.layout.book) called }
+
+  store.save_at_exit(folder, edition) catch e {
+    rescued = store.rescue(folder, edition.layout.book) catch _ { none }
+    fail Unsaved { reason: "{e}", rescued }
+  }
+}
+
+// Takes over the terminal, runs the view until it ends, saves, and then puts the terminal back. In
+// that order, neither a frozen terminal nor another signal gets in the way of the save.
+fn run_on_screen(folder: Path, edit app: App) -> ui.Ending {
+  claim if succeeds { store.save_at_exit returned _ }
+
+  (ending, received) = terminal.full_screen(time_to_stop, screen => {
+    ended = run_view(screen, folder, edit app)
+    tasks.uncanceled(forever, () => last_save(folder, app.edition))
+    ended
   }) catch e {
-    fail Failure { message: "can't use the terminal: {e}" }
+    Unsaved(unsaved) = e else fail Failure { message: "can't use the terminal: {e}" }
+    if unsaved.rescued is none { Console.print(app.book().to_json()) }
+    report_copy()
+    fail Failure { message: "{unsaved}" }
   }
 
   // If a signal stopped the program, it exits by that signal once main has returned.
   if received is some(signal) { Signals.exit_with_signal(signal) }
+  report_copy()
   ending
+}
+
+// The last save may have made the copy, or the one before it may have come too late to be read.
+fn report_copy() {
+  if store.Files.kept() is some(name) {
+    Log.line("hymnal: {name} has what someone else had put in {store.book_file}")
+  }
 }
 
 // Running the same command again mustn't throw away the order that the committee has worked out.
@@ -104,38 +161,6 @@ fn import_list(path: Path, saved: Book) -> Book {
 
   book.setup = saved.setup
   book
-}
-
-// The last save may have made the copy, or the one before it may have come too late to be read.
-fn report_copy() {
-  if store.Files.kept() is some(name) {
-    Log.line("hymnal: {name} has what someone else had put in {store.book_file}")
-  }
-}
-
-// The last save has failed, so this may be the only copy of the book. Returns where it now is.
-fn keep_elsewhere(folder: Path, book: Book) -> LogLine {
-  claim store.rescue(_, book) called
-
-  rescued = store.rescue(folder, book) catch _ { none }
-  if rescued is some(name) { return "our book is kept as {name}" }
-  Console.print(book.to_json())
-  "{store.book_file} is printed above"
-}
-
-fn last_save(folder: Path, edition: Edition) {
-  claim if succeeds { store.save_at_exit returned _ }
-
-  // If it fails, there's a try at keeping the book in another file.
-  claim after store.save_at_exit(_, _) failed { store.rescue(_, edition.layout.book) called }
-
-  store.save_at_exit(folder, edition) catch e {
-    outcome = keep_elsewhere(folder, edition.layout.book)
-    report_copy()
-    fail Failure { message: "can't save, so {outcome}: {e}" }
-  }
-
-  report_copy()
 }
 
 fn run(options: Options) -> ui.Ending {
@@ -170,17 +195,7 @@ fn run(options: Options) -> ui.Ending {
 
   book = if options.list is some(list) { import_list(list.path(), saved) } else { saved }
   var app = App.new(book)
-  with store.Files = take contents {
-    ending = run_on_screen(folder, edit app)
-
-    // The window may be closed just after q, and that mustn't cut the last save short.
-    (_, received) = sockets.until_signal([:term, :int, :hup, :quit], time_to_stop, () => {
-      tasks.uncanceled(forever, () => last_save(folder, app.edition))
-    })
-
-    if received is some(signal) { Signals.exit_with_signal(signal) }
-    ending
-  }
+  with store.Files = take contents { run_on_screen(folder, edit app) }
 }
 
 fn main() -> u8 {
