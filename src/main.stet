@@ -34,7 +34,7 @@ type Failure { message: LogLine }
 fn autosave(folder: Path, edit app: App) {
   if ui.every("save", save_interval) { save(folder, edit app) }
 
-  // The timer also waits for all of the keys that came together.
+  // The timer can't fire during a key, or between keys that were read together.
   ui.intercept_keys(event => {
     is_overdue = app.last_save is some(time) and Clock.monotonic() - time > save_interval
     if is_overdue or holds_up_the_timer(event, app) { save(folder, edit app) }
