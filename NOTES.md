@@ -1,24 +1,19 @@
 # Notes
 
-## Open questions
-- Should a slow Alt key be covered by rule 15? A terminal sends Alt-u as Esc and u, which is just what's sent for Esc and then u, and the ticket says that has to undo. So if a connection holds up the second part of an Alt key, it counts as Esc and the plain key. No command needs Alt.
-
 ## Rules that must always hold
+These hold however the book was made, whether by importing, editing, moving or arranging.
+
 1. Nobody turns a page during a hymn that fits on two facing pages.
 2. A tune is left out only when that same setting of it is printed on the same spread as the whole hymn.
 3. Hymn numbers run 1, 2, 3 without gaps, and the index lists every hymn once, under its number.
 4. Nothing is printed on top of anything else or before the first page, and the waste that's shown is the space that's really blank.
-5. Moving things never loses, repeats or alters a hymn, removing one leaves the rest as they were, and the hymns of a theme stay together.
-6. Work that was saved is never lost: if the folder can be written, the program ends with our book in a file there. We're told when it couldn't be saved.
-7. Saving our book never erases a different one that it finds in book.json.
-8. Every book that opened before still opens, with the same order, names and numbers.
-9. Arranging never makes the book end later.
-10. Arranging never changes a pinned hymn's number, or takes a piece out of its section.
-11. An arranged book has the same pieces, unaltered, and keeps every rule about turns, tunes, numbers and the index.
-12. With Keep tunes whole at yes, every printed tune that's no taller than a page is wholly on one page.
-13. With Keep tunes whole at no, every book is laid out as it was before there was such a field.
-14. Changing Keep tunes whole never changes the order of the pieces, or a hymn's number.
-15. A key that arrives in parts within a second never runs another key's command, apart from Esc's, and none of its later bytes is typed into a field.
+5. Moving or arranging never loses, repeats or alters a piece, removing one leaves the rest as they were, and the hymns of a theme stay together.
+6. Arranging never makes the book end later, changes a pinned hymn's number, or takes a piece out of its section.
+7. With Keep tunes whole at yes, every printed tune that's no taller than a page is wholly on one page. Changing that field never changes the order of the pieces, or a hymn's number.
+8. Work that was saved is never lost: if the folder can be written, the program ends with our book in a file there. We're told when it couldn't be saved.
+9. Saving our book never erases a different one that it finds in book.json.
+10. Every book that an earlier version could open still opens, with the same order, names and numbers.
+11. A key that arrives in parts within a second never runs another key's command, apart from Esc's, and none of its later bytes is typed into a field. This doesn't cover a key with Alt, which a terminal sends just as it sends Esc and then the plain key.
 
 ## Other rules
 - A new book has 40 lines on a page and starts on page 1. Odd pages are on the right, so page 1 faces nothing, and stays blank if the first piece needs two pages.
