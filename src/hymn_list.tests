@@ -1,7 +1,8 @@
+import ./book { PageSetup }
 import ./edition { Edition }
 import ./pieces { Tune }
 import ./plan
-import ./samples { hymn, pinned, reading, titles }
+import ./samples { book_of, hymn, pinned, reading, titles }
 
 test "hymns are gathered by theme, and other columns and empty rows are ignored" {
   book = read("""
@@ -169,6 +170,11 @@ test "it reads what Excel writes" {
 
 test "other columns are ignored even if they share a heading" {
   expect titles(read("First line,Notes,Theme,Lines,Notes\nHark,,Advent,30,\n")) == "Hark"
+}
+
+test "cells may be parted by tabs, and a column that's named for a form's other field is ignored" {
+  expect read("Lines\tFirst line\tTitle\tTheme\tFirst page\n20\tLo, he comes\tX\tAdvent\t9\n")
+    == book_of([hymn("Lo, he comes", 20, "Advent")], PageSetup { page_lines: 40, first_page: 1 })
 }
 
 test "a column that's read can't be there twice" {

@@ -8,7 +8,7 @@ import server/scenarios {
 import ./book { Book, PageSetup }
 import ./edition { Edition }
 import ./plan
-import ./samples { Code, book_of, hymn, reading, titles }
+import ./samples { Code, book_of, hymn, reading, small_book, titles }
 
 with scenarios
 
@@ -57,6 +57,24 @@ test "Ctrl-C isn't a success, but the work is saved" {
     program = start_hymnal()
     program.type_text("{swap_keys}\x03")
     expect program.wait_for_exit(5s) == 130 and saved_order() == swapped
+  })
+}
+
+fn start_on_small_book() -> HostProcess {
+  write_file(book_path, small_book().to_json())
+  start_hymnal()
+}
+
+test "leaving keeps a piece where it's being carried, but not what's typed into an open form" {
+  (keys, exit_code, order) = each(
+    (" \x1b[B\x1b[Bq", 0, "B C A"),
+    (" \x1b[B\x1b[B\x03", 130, "B C A"),
+    ("e!\x03", 130, "A B C"),
+  )
+  with_book(() => {
+    program = start_on_small_book()
+    program.type_text(keys)
+    expect program.wait_for_exit(5s) == exit_code and saved_order() == order
   })
 }
 
@@ -419,6 +437,43 @@ test "so does closing the terminal, under the next number, but an ordinary meeti
   })
 }
 
+test "if book.json is replaced twice, all three versions are in files, and the new two are named" {
+  with_book(() => {
+    program = start_on_small_book()
+    wait(1s)
+    write_file(book_path, "first")
+    program.type_text("D")
+    wait(1s)
+    write_file(book_path, "second")
+    expect leave(program, :quit) == 1
+    expect read_file(copy_path(1)) == "first" and read_file(book_path) == "second"
+    expect titles(Book.from_json(read_file(our_copy_path(1)) else "")) == "B C"
+    expect screen(program).starts_with(
+      "hymnal: book-other-1.json has what someone else had put in book.json\n"
+        + "hymnal: can't save, so our book is kept as book-ours-1.json: "
+    )
+  })
+}
+
+test "if the whole folder has been deleted, the book is printed, and the folder isn't made again" {
+  with_book(() => {
+    program = start_on_small_book()
+    program.type_text("D")
+    wait(1s)
+    ours = saved_book()
+    main_host().edit_disk(disk => {
+      disk.files.retain((path, _) => not path.starts_with("ours/"))
+      disk.folders.retain((path, _) => path != "ours")
+    })
+
+    expect leave(program, :quit) == 1 and titles(ours) == "B C"
+    output = program.terminal_output().replace("\r", "")
+    expect output.contains(ours.to_json())
+    expect output.contains("can't save, so book.json is printed above")
+    main_host().edit_disk(disk => { expect not disk.is_folder("ours") })
+  })
+}
+
 table SavedFile | path: Str {
   book          | book_path
   plan          | plan_path
@@ -775,6 +830,20 @@ test "a book that was saved earlier cuts a tune as it did, until it's told to ke
 }
 
 const example_list: [u8] = embed "../examples/hymns.csv"
+
+test "O saves eight pages of the example" {
+  with_book(() => {
+    write_file("list.csv", example_list)
+    remove_file(book_path)
+    program = start_hymnal("ours --import list.csv")
+    expect screen(program).contains("29 hymns, 36 pages, 415 lines wasted, 0 tunes shared")
+    program.type_text("O")
+    quit(program)
+    expect (read_file(plan_path) else "").starts_with(
+      "29 hymns, 28 pages, 101 lines wasted, 1 tune shared\n"
+    )
+  })
+}
 
 // Imports the example, and selects hymn 6, which is the first for Christmas.
 fn start_on_example() -> (HostProcess, Book) {

@@ -24,6 +24,10 @@ pub fn book_of(pieces: [Piece], setup: PageSetup = small_pages) -> Book {
   book
 }
 
+pub fn small_book() -> Book {
+  book_of(["A", "B", "C"].map(line => hymn(line, 20)), PageSetup {})
+}
+
 pub fn titles(book: Book) -> Text { book.pieces.map(piece => piece.title()).join(" ") }
 
 // These are for generated books. They have few themes and tunes, so that hymns often share them.

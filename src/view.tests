@@ -1,16 +1,19 @@
 // A Session runs the view with no terminal.
 import ./book { Book, PageSetup }
+import ./hymn_list
 import ./pieces { Piece }
 import ./plan
 import ./samples {
-  book_of, has_themes_together, hymn, pinned, reading, slane_16, titles, whole_tunes,
+  book_of, has_themes_together, hymn, pinned, reading, slane_16, small_book, titles, whole_tunes,
 }
 
 const up = "\x1b[A"
 const down = "\x1b[B"
 const right = "\x1b[C"
 const left = "\x1b[D"
+const home = "\x1b[H"
 const end = "\x1b[F"
+const delete = "\x1b[3~"
 const clear_field = "\x15"
 const escape = "\x1b"
 
@@ -123,6 +126,16 @@ test "Space leaves a piece where it was carried, and Esc puts it back" {
   expect desk.app.book() == sample() and desk.app.selected == 0
 }
 
+test "Enter puts a piece down or edits it, and Delete removes it" {
+  var desk = Desk.new(small_book())
+  desk.press(" {down}\r")
+  expect desk.order() == "B A C" and not desk.app.is_carrying()
+  desk.press("{down}\r!\r")
+  expect desk.order() == "B A C!"
+  desk.press(home + delete)
+  expect desk.order() == "A C!"
+}
+
 // Otherwise Esc would throw away a change that was made meanwhile, and it couldn't be undone.
 test "while a piece is carried, no key changes the book in another way" {
   key = each("D", "\x1b[3~", "]", "f", "u", "U", "a", "r", "e", "p", "*")
@@ -148,6 +161,19 @@ test "the brackets move a whole section" {
   expect after("[").shows("There's no section to swap with.")
 }
 
+test "a hymn that's added just before a reading takes it into its own section" {
+  var desk = Desk.new(hymn_list.read("""
+    First line,Theme,Lines,Kind
+    A,Advent,20,
+    Isaiah,,5,reading
+    B,Christmas,20,
+    """))
+  desk.press("aC\t{clear_field}Christmas\t20\r")
+  expect desk.order() == "A C Isaiah B"
+  desk.press("{home}]")
+  expect desk.order() == "C Isaiah B A"
+}
+
 test "u undoes a whole carry or a section's move, and U redoes it" {
   moves = " {down}{down} ]"
   expect after("{moves}u").order() == "Wake Hark Come Rise Psalm"
@@ -163,6 +189,12 @@ test "a carry that ends where it began isn't a step, and a new change ends the r
 test "g goes to the next gap, whose size is in the last column" {
   expect after("g").app.selected == 2 and after("gg").app.selected == 0
   expect after("").shows("3 Hark Advent Helmsley 10 4–5 1")
+}
+
+test "g says so if there's no gap" {
+  var desk = Desk.new(small_book())
+  desk.press("g")
+  expect desk.rows.has("There's no gap.")
 }
 
 test "f moves a reading into a gap that it fits" {
@@ -517,6 +549,14 @@ test "? lists the keys, which do nothing until it's closed" {
   expect after("?").shows("p set up the pages, and whether to keep tunes whole")
   expect after("?").shows("Esc closes this.")
   expect after("?D]").app.book() == sample() and after("?{escape}").app.screen is :order
+}
+
+test "q or a second ? closes that list, and the program goes on" {
+  var desk = Desk.new(small_book())
+  desk.press("?")
+  expect desk.shows("Esc closes this.")
+  desk.press(each("q", "?"))
+  expect not desk.shows("Esc closes this.") and not desk.session.has_quit()
 }
 
 // These get past the forms, which random keys seldom would.
