@@ -30,11 +30,6 @@ pub type App {
   undone: List<Version> = [],
   // A message for the status line, until the next key.
   pub notice: Text = "",
-  // When a save was last tried, or else when the screen was opened.
-  pub last_save: MonotonicTime? = none,
-  pub save_failure: Text? = none,
-  // The name of the latest copy of a book.json that someone else had replaced.
-  pub kept_copy: Text? = none,
 }
 
 pub fn App.new(take book: Book) -> App { App { edition: Frozen.of(Edition.of(book)) } }

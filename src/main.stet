@@ -7,8 +7,8 @@ import screen_io { ScreenIo }
 import tasks
 import terminal
 import extra/term_ui as ui
-import extra/tui
 import ./app { App }
+import ./autosave { Autosave }
 import ./book { Book }
 import ./edition { Edition }
 import ./hymn_list
@@ -24,40 +24,10 @@ data Options {
 
 Options is cli.Cli { folder as "FOLDER", list as "--import CSV" }
 
-const save_interval = 500ms
-
 // How long the program has to finish after a signal such as SIGTERM.
 const time_to_stop = 5s
 
 type Failure { message: LogLine }
-
-fn autosave(folder: Path, edit app: App) {
-  if ui.every("save", save_interval) { save(folder, edit app) }
-
-  // The timer can't fire during a key, or between keys that were read together.
-  ui.intercept_keys(event => {
-    is_overdue = app.last_save is some(time) and Clock.monotonic() - time > save_interval
-    if is_overdue or holds_up_the_timer(event, app) { save(folder, edit app) }
-    false
-  })
-}
-
-// Ctrl-Z suspends the program, and a search may take several seconds.
-fn holds_up_the_timer(event: tui.Event, app: App) -> Bool {
-  match event {
-    :key(:char('z'), :ctrl) => true
-    :key(:char('o' | 'O'), _) => app.screen is :order
-    else => false
-  }
-}
-
-// The meeting can go on after a failure, which stays on the screen until a save works.
-fn save(folder: Path, edit app: App) {
-  app.save_failure = none
-  store.save_changes(folder, app.edition) catch e { app.save_failure = "{e}" }
-  app.kept_copy = store.Files.kept()
-  app.last_save = Clock.monotonic()
-}
 
 // The event loop would first handle all of the keys that it has read. That can take longer than
 // `time_to_stop`, and then there would be no last save.
@@ -81,17 +51,23 @@ NoLastWrite is ScreenIo {
   }
 }
 
+// What the event loop keeps from one key to the next.
+data State { app: App, autosave: Autosave }
+
 fn run_view(screen: terminal.Screen, folder: Path, edit app: App) -> ui.Ending {
-  app.last_save = Clock.monotonic()
-  with ScreenIo = screen.io(), ScreenIo = NoLastWrite {} {
+  var state = State { app, autosave: Autosave.new() }
+  ending = with ScreenIo = screen.io(), ScreenIo = NoLastWrite {} {
     with keyboard.Keys = keyboard.Decoder.new(), ScreenIo = WholeKeys {} {
-      ui.run(edit app, (edit draft, edit provider) => with ui.View = edit provider {
+      ui.run(edit state, (edit draft, edit provider) => with ui.View = edit provider {
         stop_if_signaled()
-        autosave(folder, edit draft)
-        view.show(edit draft)
+        draft.autosave.save_if_due(folder, draft.app)
+        view.show(edit draft.app, draft.autosave.warnings)
       })
     }
   }
+
+  app = state.app
+  ending
 }
 
 // `rescued` is the name of the file that has our book in place of book.json.

@@ -23,22 +23,29 @@ const order_columns = [
 // A tune may have hundreds of hymns, and naming them mustn't crowd out the running order.
 const status_rows = 3
 
+// What's shown under the summary, on every screen.
+pub data Warnings {
+  // The name of the latest copy of a book.json that someone else had replaced.
+  kept_copy: Text? = none,
+  save_failure: Text? = none,
+}
+
 // This runs several times for each key, so it changes the state only inside a handler.
-pub fn show(edit app: App) {
+pub fn show(edit app: App, warnings: Warnings) {
   ui.intercept_keys(_ => {
     app.notice.clear()
     false
   })
 
   ui.label(app.edition.summary(), style: Style { bold: true })
-  if app.kept_copy is some(name) {
+  if warnings.kept_copy is some(name) {
     ui.label("{name} has what someone else had put in book.json.", style: Style {
       color: :yellow,
       bold: true,
     })
   }
 
-  if app.save_failure is some(reason) {
+  if warnings.save_failure is some(reason) {
     ui.label("Not saved: {reason}", style: Style { color: :red, bold: true, reverse: true })
   }
 
@@ -78,6 +85,30 @@ fn order_screen(edit app: App) {
   ui.key_help()
 }
 
+// The commands that may take several seconds. No timer fires meanwhile, so changes are saved before
+// any of these keys is handled.
+table SlowCommand | key: Char {
+  arrange_section | 'o'
+  arrange_book    | 'O'
+}
+
+// On the other screens, these keys are typed into a field or do nothing.
+pub fn may_be_slow(event: tui.Event, app: App) -> Bool {
+  :key(:char(pressed), _) = event else return false
+  app.screen is :order and SlowCommand.all.any(command => command.key == pressed)
+}
+
+fn slow_keys(edit app: App) {
+  for command in SlowCommand.all {
+    if not ui.is_pressed(:char(command.key)) { continue }
+    match command {
+      :arrange_section => app.arrange_section()
+      :arrange_book => app.arrange_book()
+    }
+  }
+}
+
+// A command that may take long belongs in SlowCommand, and not here.
 fn browsing_keys(edit app: App) {
   if ui.is_pressed(:char(' '), help: "pick up") { app.pick_up() }
   if ui.is_pressed(:char('g'), help: "gap") { app.go_to_gap() }
@@ -85,8 +116,7 @@ fn browsing_keys(edit app: App) {
   if ui.is_pressed(:char('[')) { app.move_section(:earlier) }
   if ui.is_pressed(:char(']')) { app.move_section(:later) }
   if ui.is_pressed(:char('*')) { app.toggle_pin() }
-  if ui.is_pressed(:char('o')) { app.arrange_section() }
-  if ui.is_pressed(:char('O')) { app.arrange_book() }
+  slow_keys(edit app)
   if ui.is_pressed(:char('a'), help: "add") {
     app.screen = :form(Form.adding(:hymn, app.book(), app.selected))
   }

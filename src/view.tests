@@ -40,7 +40,10 @@ fn Desk.new(take book: Book) -> Desk {
 
 // Keeps the screen's rows, with each run of spaces as one.
 fn Desk.render(edit self) {
-  frame = @session.render((edit provider) => with ui.View = edit provider { show(edit @app) })
+  frame = @session.render((edit provider) => with ui.View = edit provider {
+    show(edit @app, Warnings {})
+  })
+
   @rows = frame.text().lines().map(row => row.words().list().join(" "))
 }
 
