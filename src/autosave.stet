@@ -8,7 +8,7 @@ import ./view { Warnings }
 const interval = 500ms
 
 pub type Autosave {
-  // When a save was last tried, or else when the screen was opened.
+  // When a save was last tried, or else when the meeting began.
   last_try: MonotonicTime,
   pub readonly warnings: Warnings = Warnings {},
 }

@@ -112,17 +112,20 @@ pub fn save_at_exit(folder: Path, edition: Edition) {
   save_plan(folder, edition)
 }
 
-// For when the last save has failed. Returns the name of the new file that has our book, or none if
-// book.json has it after all, as it does if only the plan couldn't be saved.
-pub fn rescue(folder: Path, book: Book) -> Text? {
-  claim if succeeds and result is none { is_in_book_file(_, book) returned true }
-  claim if succeeds and result is not none { io.save_new returned _ }
+// Where our book is after the last save has failed. book.json may have it after all, as it does if
+// only the plan couldn't be saved.
+pub type Whereabouts = in_book_file | in_own_file(name: Text) | in_no_file
+
+// For when the last save has failed. Tries to put our book in a new file, unless book.json has it.
+pub fn rescue(folder: Path, book: Book) -> Whereabouts {
+  claim if result is :in_book_file { is_in_book_file(_, book) returned true }
+  claim if result is :in_own_file(_) { io.save_new returned _ }
   claim never uses files except [files.read, io.save_new]
 
-  if is_in_book_file(folder, book) { return none }
-  name = free_copy_name(folder, "ours")
-  io.save_new("{folder}/{name}", book.to_json())
-  name
+  if is_in_book_file(folder, book) { return :in_book_file }
+  name = free_copy_name(folder, "ours") catch _ { return :in_no_file }
+  io.save_new("{folder}/{name}", book.to_json()) catch _ { return :in_no_file }
+  :in_own_file(name)
 }
 
 // A book.json that can't be read is no place to leave our book.
