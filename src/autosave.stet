@@ -2,6 +2,7 @@
 import extra/term_ui as ui
 import extra/tui
 import ./app { App }
+import ./backups { Backups }
 import ./store
 import ./view { Warnings }
 
@@ -34,6 +35,6 @@ fn suspends(event: tui.Event) -> Bool { event is :key(:char('z'), :ctrl) }
 fn Autosave.save(edit self, folder: Path, app: App) {
   @warnings.save_failure = none
   store.save_changes(folder, app.edition) catch e { @warnings.save_failure = "{e}" }
-  @warnings.kept_copy = store.Files.kept()
+  @warnings.backup = Backups.latest()
   @last_try = Clock.monotonic()
 }

@@ -1,4 +1,5 @@
 // The save at the end of a meeting, and what becomes of our book if it fails.
+import ./book_folder { book_file }
 import ./edition { Edition }
 import ./store { Whereabouts }
 
@@ -8,7 +9,7 @@ pub Unsaved is Shown {
   fn text(self) -> LogLine {
     match @whereabouts {
       :in_own_file(name) => "can't save, so our book is kept as {name}: {@reason}"
-      :in_book_file | :in_no_file => "can't save, so {store.book_file} is printed above: {@reason}"
+      :in_book_file | :in_no_file => "can't save, so {book_file} is printed above: {@reason}"
     }
   }
 }

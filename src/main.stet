@@ -4,7 +4,9 @@
 import cli
 import io
 import extra/term_ui as ui
+import ./backups { Backups }
 import ./book { Book }
+import ./book_folder { book_file }
 import ./hymn_list
 import ./meeting { Failure }
 import ./store
@@ -60,11 +62,11 @@ fn run(options: Options) -> ui.Ending {
   }
 
   (saved, contents) = store.load(folder) catch e {
-    fail Failure { message: "can't read {store.book_file}: {e}" }
+    fail Failure { message: "can't read {book_file}: {e}" }
   }
 
   book = if options.list is some(list) { import_list(list.path(), saved) } else { saved }
-  with store.Files = take contents { meeting.hold(folder, book) }
+  with store.Files = take contents, Backups = backups.History.new() { meeting.hold(folder, book) }
 }
 
 fn main() -> u8 {

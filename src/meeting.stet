@@ -5,6 +5,7 @@ import terminal
 import extra/term_ui as ui
 import ./app { App }
 import ./autosave { Autosave }
+import ./backups { Backups }
 import ./book { Book }
 import ./keyboard { WholeKeys }
 import ./last_save { Unsaved }
@@ -30,13 +31,13 @@ pub fn hold(folder: Path, take book: Book) -> ui.Ending {
   }) catch e {
     Unsaved(unsaved) = e else fail Failure { message: "can't use the terminal: {e}" }
     if unsaved.must_print_book() { Console.print(state.app.book().to_json()) }
-    report_copy()
+    report_backup()
     fail Failure { message: "{unsaved}" }
   }
 
   // If a signal stopped the program, it exits by that signal once main has returned.
   if received is some(signal) { Signals.exit_with_signal(signal) }
-  report_copy()
+  report_backup()
   ending
 }
 
@@ -52,9 +53,8 @@ fn run_event_loop(screen: terminal.Screen, folder: Path, edit state: State) -> u
   }
 }
 
-// The last save may have made the copy, or the one before it may have come too late to be read.
-fn report_copy() {
-  if store.Files.kept() is some(name) {
-    Log.line("hymnal: {name} has what someone else had put in {store.book_file}")
-  }
+// The last save may have made the backup, or the one before it may have come too late for its
+// warning to be read.
+fn report_backup() {
+  if Backups.latest() is some(backup) { Log.line("hymnal: {backup}") }
 }

@@ -1,11 +1,10 @@
 // The folder that holds a book.
 import io
+import ./backups { Backups, back_up }
 import ./book { Book }
+import ./book_folder { book_file, free_name, plan_file, read_if_there }
 import ./edition { Edition }
 import ./plan
-
-pub const book_file = "book.json"
-const plan_file = "page-plan.txt"
 
 type File = book | plan
 
@@ -21,25 +20,11 @@ pub type Contents {
   books: Map<File, Frozen<Book>> = Map(),
   // The book that was last read or saved, and those of any saves that have failed since then.
   ours: List<Frozen<Book>> = [],
-  // The name of the last copy that was begun, until our book has been saved.
-  begun_copy: Text? = none,
-  // The name of the last one that was finished.
-  kept_copy: Text? = none,
 }
 
 // After a panic, the event loop puts its state back as it was, but the files stay as they are. So
 // what's known of them is kept in a port, and not in that state.
-pub shared port Files = Contents {
-  holds,
-  forget,
-  begin,
-  record,
-  has_had,
-  begun,
-  begin_copy,
-  record_copy,
-  kept,
-}
+pub shared port Files = Contents { holds, forget, begin, record, has_had }
 
 fn Contents.holds(self, file: File, book: Book) -> Bool {
   @books.get(file) is some(known) and known.value == book
@@ -54,19 +39,11 @@ fn Contents.begin(edit self, file: File, take book: Frozen<Book>) {
 }
 
 fn Contents.record(edit self, file: File, take book: Frozen<Book>) {
-  if file is :book { (@ours, @begun_copy) = ([book], none) }
+  if file is :book { @ours = [book] }
   @books[file] = book
 }
 
 fn Contents.has_had(self, book: Book) -> Bool { @ours.any(known => known.value == book) }
-
-fn Contents.begun(self) -> Text? { @begun_copy }
-
-fn Contents.begin_copy(edit self, take name: Text) { @begun_copy = name }
-
-fn Contents.record_copy(edit self, take name: Text) { @kept_copy = name }
-
-fn Contents.kept(self) -> Text? { @kept_copy }
 
 // Makes the folder if it's new, and keeps out other copies of the program, which would save over
 // this one's work.
@@ -85,10 +62,6 @@ pub fn load(folder: Path) -> (Book, Contents) {
 }
 
 fn read_book(folder: Path) -> List<u8>? { read_if_there("{folder}/{book_file}") }
-
-fn read_if_there(path: Path) -> List<u8>? {
-  io.read(path) catch io.Error { reason: :missing, .. } { return none }
-}
 
 // The book goes first, since the plan can be made again from it.
 pub fn save_changes(folder: Path, edition: Edition) {
@@ -123,7 +96,7 @@ pub fn rescue(folder: Path, book: Book) -> Whereabouts {
   claim never uses files except [files.read, io.save_new]
 
   if is_in_book_file(folder, book) { return :in_book_file }
-  name = free_copy_name(folder, "ours") catch _ { return :in_no_file }
+  name = free_name(folder, :ours) catch _ { return :in_no_file }
   io.save_new("{folder}/{name}", book.to_json()) catch _ { return :in_no_file }
   :in_own_file(name)
 }
@@ -134,46 +107,25 @@ fn is_in_book_file(folder: Path, book: Book) -> Bool {
 }
 
 fn save_book(folder: Path, book: Book) {
-  // Whatever was found in the file is our own, or has been kept byte for byte.
+  // Whatever was found in the file is our own, or has been backed up byte for byte.
   claim before write(_, _, _, _) {
     last read_book returned found
-      and if found is some(bytes) { is_ours(bytes) returned true or keep(_, bytes) returned _ }
+      and if found is some(bytes) { is_ours(bytes) returned true or back_up(_, bytes) returned _ }
   }
 
-  claim never uses files except [files.read, keep, write]
+  claim never uses files except [files.read, back_up, write]
 
   if Files.holds(:book, book) { return }
 
   // This comes first, to leave less time between looking at the file and replacing it.
   text = book.to_json()
-  if read_book(folder) is some(found) and not is_ours(found) { keep(folder, found) }
+  if read_book(folder) is some(found) and not is_ours(found) { back_up(folder, found) }
   write(:book, "{folder}/{book_file}", book, text)
+  Backups.forget_attempt()
 }
 
 fn is_ours(found: [u8]) -> Bool {
   Files.has_had(Book.from_json(found) catch _ { return false })
-}
-
-fn keep(folder: Path, found: [u8]) {
-  // A save that fails is tried again twice a second, and mustn't leave a new copy each time.
-  if Files.begun() is some(name) and read_if_there("{folder}/{name}") == found {
-    io.sync_parent("{folder}/{name}")
-    return Files.record_copy(name)
-  }
-
-  name = free_copy_name(folder, "other")
-  Files.begin_copy(name)
-  io.save_new("{folder}/{name}", found)
-  Files.record_copy(name)
-}
-
-fn free_copy_name(folder: Path, whose: Str) -> Text {
-  var number = 1
-  loop {
-    name = "book-{whose}-{number}.json"
-    if not io.exists("{folder}/{name}") { return name }
-    number += 1
-  }
 }
 
 fn save_plan(folder: Path, edition: Edition) {

@@ -2,6 +2,7 @@
 import extra/term_ui as ui
 import extra/tui { Style }
 import ./app { App, Search }
+import ./backups { Backup }
 import ./form { Form }
 import ./form_view
 import ./help_view
@@ -24,11 +25,7 @@ const order_columns = [
 const status_rows = 3
 
 // What's shown under the summary, on every screen.
-pub data Warnings {
-  // The name of the latest copy of a book.json that someone else had replaced.
-  kept_copy: Text? = none,
-  save_failure: Text? = none,
-}
+pub data Warnings { backup: Backup? = none, save_failure: Text? = none }
 
 // This runs several times for each key, so it changes the state only inside a handler.
 pub fn show(edit app: App, warnings: Warnings) {
@@ -38,11 +35,8 @@ pub fn show(edit app: App, warnings: Warnings) {
   })
 
   ui.label(app.edition.summary(), style: Style { bold: true })
-  if warnings.kept_copy is some(name) {
-    ui.label("{name} has what someone else had put in book.json.", style: Style {
-      color: :yellow,
-      bold: true,
-    })
+  if warnings.backup is some(backup) {
+    ui.label("{backup}.", style: Style { color: :yellow, bold: true })
   }
 
   if warnings.save_failure is some(reason) {
