@@ -5,9 +5,9 @@ import ./book_folder { book_file, free_name, read_if_there }
 
 pub data Backup { name: Text }
 
-// A name at the start of a line would otherwise be put in quotes.
 pub Backup is Shown {
   fn text(self) -> LogLine {
+    // A name at the start of a line would otherwise be put in quotes.
     "{system.unquoted_line(@name)} has what someone else had put in {book_file}"
   }
 }
@@ -21,8 +21,7 @@ pub type History {
 
 pub fn History.new() -> History { History {} }
 
-// After a panic, the event loop puts its state back as it was, but the files stay as they are. So
-// this is in a port, and not in that state.
+// This has to outlast a panic in the event loop, as `save_log.Saves` does.
 pub shared port Backups = History {
   last_attempt,
   note_attempt,

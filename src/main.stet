@@ -9,6 +9,7 @@ import ./book { Book }
 import ./book_folder { book_file }
 import ./hymn_list
 import ./meeting { Failure }
+import ./save_log { Saves }
 import ./store
 
 // Puts the hymnal in FOLDER in order, and saves it as it changes. The folder is made if it's new.
@@ -61,12 +62,12 @@ fn run(options: Options) -> ui.Ending {
     fail Failure { message: "can't open the folder: {e}" }
   }
 
-  (saved, contents) = store.load(folder) catch e {
+  (saved, log) = store.load(folder) catch e {
     fail Failure { message: "can't read {book_file}: {e}" }
   }
 
   book = if options.list is some(list) { import_list(list.path(), saved) } else { saved }
-  with store.Files = take contents, Backups = backups.History.new() { meeting.hold(folder, book) }
+  with Saves = take log, Backups = backups.History.new() { meeting.hold(folder, book) }
 }
 
 fn main() -> u8 {

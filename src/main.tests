@@ -455,6 +455,21 @@ test "if book.json is replaced twice, all three versions are in files, and the n
   })
 }
 
+test "the message at exit says whether book.json has another book, or something that isn't one" {
+  (theirs, reason) = each(
+    (their_book(), "something else has put a different book in the folder"),
+    ("shopping list", "must be JSON, but has a syntax error at byte 0"),
+  )
+  with_book(() => {
+    program = start_hymnal()
+    wait(1s)
+    write_file(book_path, theirs)
+    expect leave(program, :quit) == 1
+    expect program.terminal_output()
+      .contains("hymnal: can't save, so our book is kept as book-ours-1.json: {reason}")
+  })
+}
+
 test "if the whole folder has been deleted, the book is printed, and the folder isn't made again" {
   with_book(() => {
     program = start_on_small_book()

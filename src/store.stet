@@ -1,12 +1,12 @@
-// The folder that holds a book.
+// Loads and saves the book in its folder. Someone else's book is *backed up* as book-other-N.json
+// before ours is saved over it. Ours is *rescued* as book-ours-N.json if the last save fails.
 import io
 import ./backups { Backups, back_up }
 import ./book { Book }
 import ./book_folder { book_file, free_name, plan_file, read_if_there }
 import ./edition { Edition }
 import ./plan
-
-type File = book | plan
+import ./save_log { File, SaveLog, Saves }
 
 pub data Replaced {}
 
@@ -14,38 +14,7 @@ Replaced is Shown {
   fn text(self) -> LogLine { "something else has put a different book in the folder" }
 }
 
-pub type Contents {
-  // The books that the two files are known to hold. The plan isn't trusted at the start, since the
-  // last run may have been cut short, or the book edited by hand.
-  books: Map<File, Frozen<Book>> = Map(),
-  // The book that was last read or saved, and those of any saves that have failed since then.
-  ours: List<Frozen<Book>> = [],
-}
-
-// After a panic, the event loop puts its state back as it was, but the files stay as they are. So
-// what's known of them is kept in a port, and not in that state.
-pub shared port Files = Contents { holds, forget, begin, record, has_had }
-
-fn Contents.holds(self, file: File, book: Book) -> Bool {
-  @books.get(file) is some(known) and known.value == book
-}
-
-fn Contents.forget(edit self, file: File) { _ = @books.swap_remove(file) }
-
-// A save that fails or panics may still have replaced the file.
-fn Contents.begin(edit self, file: File, take book: Frozen<Book>) {
-  @forget(file)
-  if file is :book { @ours.push_unique(book) }
-}
-
-fn Contents.record(edit self, file: File, take book: Frozen<Book>) {
-  if file is :book { @ours = [book] }
-  @books[file] = book
-}
-
-fn Contents.has_had(self, book: Book) -> Bool { @ours.any(known => known.value == book) }
-
-// Makes the folder if it's new, and keeps out other copies of the program, which would save over
+// Makes the folder if it's new, and keeps out other runs of the program, which would save over
 // this one's work.
 pub fn lock(folder: Path) -> io.Lock {
   io.make_folders(folder)
@@ -53,15 +22,15 @@ pub fn lock(folder: Path) -> io.Lock {
 }
 
 // Only a missing file counts as an empty book, since the next save would erase a damaged one.
-pub fn load(folder: Path) -> (Book, Contents) {
-  saved = read_book(folder) else return (Book.new(), Contents {})
-  book = Book.from_json(saved)
-  var contents = Contents {}
-  contents.record(:book, Frozen.of(book))
-  (book, contents)
+pub fn load(folder: Path) -> (Book, SaveLog) {
+  loaded = read_book(folder)
+  (loaded else Book.new(), SaveLog.new(loaded))
 }
 
-fn read_book(folder: Path) -> List<u8>? { read_if_there("{folder}/{book_file}") }
+// Returns none if book.json is missing, and fails if it can't be read or isn't a book.
+fn read_book(folder: Path) -> Book? { Book.from_json(try read_book_bytes(folder)) }
+
+fn read_book_bytes(folder: Path) -> List<u8>? { read_if_there("{folder}/{book_file}") }
 
 // The book goes first, since the plan can be made again from it.
 pub fn save_changes(folder: Path, edition: Edition) {
@@ -74,15 +43,17 @@ pub fn save_changes(folder: Path, edition: Edition) {
 // that's a failure.
 pub fn save_at_exit(folder: Path, edition: Edition) {
   book = edition.layout.book
-  if not io.exists("{folder}/{book_file}") { Files.forget(:book) }
+  if not io.exists("{folder}/{book_file}") { Saves.doubt(:book) }
   save_book(folder, book)
-  if load(folder).0 != book { fail Replaced {} }
-
-  if read_if_there("{folder}/{plan_file}") != plan.text(edition).into_bytes() {
-    Files.forget(:plan)
-  }
-
+  check_not_replaced(folder, book)
+  if read_if_there("{folder}/{plan_file}") != plan.text(edition).into_bytes() { Saves.doubt(:plan) }
   save_plan(folder, edition)
+}
+
+// Fails unless opening the folder would give this book. If book.json can't be read, that failure is
+// passed on, since the user is told why the last save failed.
+fn check_not_replaced(folder: Path, book: Book) {
+  if (read_book(folder) else Book.new()) != book { fail Replaced {} }
 }
 
 // Where our book is after the last save has failed. book.json may have it after all, as it does if
@@ -101,43 +72,44 @@ pub fn rescue(folder: Path, book: Book) -> Whereabouts {
   :in_own_file(name)
 }
 
-// A book.json that can't be read is no place to leave our book.
+// Unlike `check_not_replaced`, this never fails, and needs the file to be there. It decides whether
+// a rescue can be skipped, so any doubt has to count as no.
 fn is_in_book_file(folder: Path, book: Book) -> Bool {
-  (read_book(folder) is some(found) and Book.from_json(found) == book) catch _ { false }
+  (read_book(folder) == book) catch _ { false }
 }
 
 fn save_book(folder: Path, book: Book) {
   // Whatever was found in the file is our own, or has been backed up byte for byte.
   claim before write(_, _, _, _) {
-    last read_book returned found
+    last read_book_bytes returned found
       and if found is some(bytes) { is_ours(bytes) returned true or back_up(_, bytes) returned _ }
   }
 
   claim never uses files except [files.read, back_up, write]
 
-  if Files.holds(:book, book) { return }
+  if Saves.is_up_to_date(:book, book) { return }
 
   // This comes first, to leave less time between looking at the file and replacing it.
   text = book.to_json()
-  if read_book(folder) is some(found) and not is_ours(found) { back_up(folder, found) }
+  if read_book_bytes(folder) is some(found) and not is_ours(found) { back_up(folder, found) }
   write(:book, "{folder}/{book_file}", book, text)
   Backups.forget_attempt()
 }
 
 fn is_ours(found: [u8]) -> Bool {
-  Files.has_had(Book.from_json(found) catch _ { return false })
+  Saves.is_our_version(Book.from_json(found) catch _ { return false })
 }
 
 fn save_plan(folder: Path, edition: Edition) {
   book = edition.layout.book
-  if not Files.holds(:plan, book) {
+  if not Saves.is_up_to_date(:plan, book) {
     write(:plan, "{folder}/{plan_file}", book, plan.text(edition))
   }
 }
 
 fn write(file: File, path: Path, book: Book, text: Str) {
   frozen = Frozen.of(book)
-  Files.begin(file, frozen)
+  Saves.start_write(file, frozen)
   io.save(path, text)
-  Files.record(file, frozen)
+  Saves.finish_write(file, frozen)
 }
