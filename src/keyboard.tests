@@ -1,4 +1,4 @@
-import ./samples { Code }
+import ./keystrokes { Code, up }
 
 fn events_in(bytes: [u8]) -> List<tui.Event> {
   var parser = tui.InputParser.new(max_paste_bytes), events = List<tui.Event>()
@@ -31,7 +31,7 @@ const escape: tui.Event = :key(:escape, :plain)
 
 test "however a code is cut, it's its own key, Esc or nothing, and the keys around it are kept" {
   (code, pause) = (each(Code.all).bytes.bytes, each(0ms, 49ms, 50ms, 1s))
-  (before, first) = each(("", []), ("u", events_in("u")), ("\x1b[A", events_in("\x1b[A")))
+  (before, first) = each(("", []), ("u", events_in("u")), (up, events_in(up)))
   for cuts in 0..1 << min(code.size - 1, 9) {
     var parts = [part(before, pause)].filter(it => not it.0.is_empty()), start = 0
     for end in 1..code.size {

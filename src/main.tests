@@ -7,8 +7,9 @@ import server/scenarios {
 }
 import ./book { Book, PageSetup }
 import ./edition { Edition }
+import ./keystrokes { Code, clear_field, ctrl_c, ctrl_z, down, escape, home }
 import ./plan
-import ./samples { Code, book_of, hymn, reading, small_book, titles }
+import ./samples { book_of, hymn, reading, small_book, titles }
 
 with scenarios
 
@@ -16,7 +17,7 @@ const book_path = "ours/book.json"
 const plan_path = "ours/page-plan.txt"
 const original = "Abide with me Be thou my vision"
 const swapped = "Be thou my vision Abide with me"
-const swap_keys = " \x1b[B "
+const swap_keys = " {down} "
 
 fn saved_book() -> Book { Book.from_json(read_file(book_path) else panic("no book")) }
 
@@ -55,7 +56,7 @@ test "it shows the book in the folder, until q is pressed" {
 test "Ctrl-C isn't a success, but the work is saved" {
   with_book(() => {
     program = start_hymnal()
-    program.type_text("{swap_keys}\x03")
+    program.type_text("{swap_keys}{ctrl_c}")
     expect program.wait_for_exit(5s) == 130 and saved_order() == swapped
   })
 }
@@ -67,9 +68,9 @@ fn start_on_small_book() -> HostProcess {
 
 test "leaving keeps a piece where it's being carried, but not what's typed into an open form" {
   (keys, exit_code, order) = each(
-    (" \x1b[B\x1b[Bq", 0, "B C A"),
-    (" \x1b[B\x1b[B\x03", 130, "B C A"),
-    ("e!\x03", 130, "A B C"),
+    (" {down}{down}q", 0, "B C A"),
+    (" {down}{down}{ctrl_c}", 130, "B C A"),
+    ("e!{ctrl_c}", 130, "A B C"),
   )
   with_book(() => {
     program = start_on_small_book()
@@ -138,7 +139,7 @@ test "a change is saved within a second, and outlasts a power cut" {
 test "it's saved just as soon while a piece is carried, another screen is open or keys keep coming" {
   with_book(() => {
     program = start_hymnal()
-    program.type_text(each(" \x1b[B", "{swap_keys}i", "{swap_keys}a", "{swap_keys}?"))
+    program.type_text(each(" {down}", "{swap_keys}i", "{swap_keys}a", "{swap_keys}?"))
     for _ in 0..20 {
       program.type_text("x")
       wait(50ms)
@@ -151,7 +152,7 @@ test "it's saved just as soon while a piece is carried, another screen is open o
 
 test "a change that's made just before Ctrl-Z outlasts a power cut" {
   with_book(() => {
-    start_hymnal().type_text("{swap_keys}\x1a")
+    start_hymnal().type_text("{swap_keys}{ctrl_z}")
     wait(1s)
     power_loss()
     expect saved_order() == swapped
@@ -186,9 +187,9 @@ test "no control key, on any screen, keeps a change from being saved within a se
 test "a change that leaves the order alone is saved too" {
   with_book(() => {
     program = start_hymnal()
-    program.type_text("p\t\x157\r")
+    program.type_text("p\t{clear_field}7\r")
     expect becomes_true(1s, () => saved_book().setup.first_page == 7 and plan_has("Page 7"))
-    program.type_text("e\t\t\x153\r")
+    program.type_text("e\t\t{clear_field}3\r")
     expect becomes_true(1s, () => saved_book().pieces[0].lines() == 3 and plan_has("lines 1–3 "))
   })
 }
@@ -276,13 +277,13 @@ test "a book.json that was changed from outside is kept and named, and then ours
     expect read_file(copy_path(1)) == their_book() and saved_order() == swapped
     expect screen(program).contains("book-other-1.json")
 
-    program.type_text("\x1b[H{swap_keys}")
+    program.type_text("{home}{swap_keys}")
     wait(1s)
     expect read_file(copy_path(2)) is none and saved_order() == original
     expect screen(program).contains("book-other-1.json")
 
     write_file(book_path, "not a book")
-    program.type_text("\x1b[H{swap_keys}")
+    program.type_text("{home}{swap_keys}")
     wait(1s)
     expect read_file(copy_path(2)) == "not a book" and read_file(copy_path(1)) == their_book()
     expect screen(program).contains("book-other-2.json") and saved_order() == swapped
@@ -401,7 +402,7 @@ fn their_longer_book() -> Text { book_of([hymn("Ride on", 5), hymn("Rejoice", 6)
 
 test "if book.json has been replaced, q keeps our book in a file that opens as it was" {
   with_book(() => {
-    (program, ours) = start_and_be_replaced("{swap_keys}*p\t\x157\t\x15yes\r")
+    (program, ours) = start_and_be_replaced("{swap_keys}*p\t{clear_field}7\t{clear_field}yes\r")
     expect titles(ours) == swapped and ours.pieces[1].is_pinned() and ours.setup.first_page == 7
     program.type_text("q")
     expect program.wait_for_exit(5s) == 1 and read_file(book_path) == their_book()
@@ -509,7 +510,7 @@ table Leaving | saved: Int | unsaved: Int {
 fn leave(program: HostProcess, leaving: Leaving) -> Int? {
   match leaving {
     :quit => program.type_text("q")
-    :ctrl_c => program.type_text("\x03")
+    :ctrl_c => program.type_text(ctrl_c)
     :terminate => program.signal(:term)
     :hang_up => program.signal(:hup)
   }
@@ -536,7 +537,7 @@ test "whatever is done to the files, and however we leave, a file has the book o
     for happening in meeting {
       match happening {
         :swap => {
-          program.type_text("\x1b[H{swap_keys}")
+          program.type_text("{home}{swap_keys}")
           _ = shown.move(0, 1)
           wait(1s)
         }
@@ -646,7 +647,7 @@ test "whatever else is in book.json when we save is kept, once, under the lowest
       }
 
       _ = shown.move(0, 1)
-      program.type_text("\x1b[H{swap_keys}")
+      program.type_text("{home}{swap_keys}")
       if quits_at_once and at == rounds.size - 1 { quit(program) } else { wait(1s) }
 
       expect saved_book() == shown
@@ -783,7 +784,7 @@ test "a book that was saved earlier has no pins, and keeps those that it's given
     )
     program = start_hymnal()
     expect not screen(program).contains("*")
-    program.type_text("*\x1b[B*")
+    program.type_text("*{down}*")
     quit(program)
 
     again = start_hymnal()
@@ -803,7 +804,7 @@ test "two settings of a tune are both printed, in a new book and in one that's o
     )
     for arguments in ["new --import list.csv", "new"] {
       program = start_hymnal(arguments)
-      program.type_text("\x1b[B")
+      program.type_text(down)
       expect becomes_true(
         1s,
         () => screen(program).contains("Slane is also the tune of 1 (2 lines)."),
@@ -831,7 +832,7 @@ test "a book that was saved earlier cuts a tune as it did, until it's told to ke
     expect screen(program).contains("Keep tunes whole  no")
     expect plan_has(cut) and plan_has(" 0 lines wasted")
 
-    for (keys, expected) in [("\t\t\x15Yes\r", whole), ("u", cut), ("U", whole)] {
+    for (keys, expected) in [("\t\t{clear_field}Yes\r", whole), ("u", cut), ("U", whole)] {
       program.type_text(keys)
       expect becomes_true(1s, () => plan_has(expected))
     }
@@ -891,11 +892,11 @@ test "an arrow key that arrives in two parts doesn't change the book" {
 test "[ works two seconds after Esc, and u works straight after it" {
   with_book(() => {
     (program, imported) = start_on_example()
-    program.type_text("\x1b")
+    program.type_text(escape)
     wait(2s)
     program.type_text("[")
     expect becomes_true(1s, () => saved_book().pieces[0].theme() == "Christmas")
-    program.type_text("\x1b")
+    program.type_text(escape)
     wait(100ms)
     program.type_text("u")
     expect becomes_true(1s, () => saved_book() == imported)
@@ -908,7 +909,7 @@ test "Esc by itself is answered in about 50 ms" {
     program.type_text("?")
     wait(each(80ms, 200ms))  // After the first of these, the save's timer falls in the 50 ms.
     expect screen(program).contains("Esc closes this.")
-    program.type_text("\x1b")
+    program.type_text(escape)
     wait(55ms)
     expect not screen(program).contains("Esc closes this.")
   })
@@ -916,7 +917,7 @@ test "Esc by itself is answered in about 50 ms" {
 
 table Opening | keys: Str {
   order       | ""
-  carrying    | " \x1b[B"
+  carrying    | " {down}"
   form        | "e"
   index       | "i"
   help        | "?"
@@ -935,7 +936,7 @@ fn outcome(folder: Str, opening: Opening, send: fn(HostProcess)) -> (Text, Text?
   write_file("{folder}/book.json", book.to_json())
   program = start_hymnal(folder)
   wait(400ms)
-  program.type_text("\x1b[B*{opening.keys}")
+  program.type_text("{down}*{opening.keys}")
   send(program)
   wait(3s)
   shown = screen(program)
@@ -946,7 +947,7 @@ fn outcome(folder: Str, opening: Opening, send: fn(HostProcess)) -> (Text, Text?
 fn expect_no_other_job(code: Code, opening: Opening, send: fn(HostProcess)) {
   with_book(() => {
     found = outcome("parts", opening, send)
-    allowed = ["", "\x1b", code.bytes]
+    allowed = ["", escape, code.bytes]
     expect allowed.any(
       keys => found == outcome("{keys.size}", opening, other => other.type_text(keys))
     )

@@ -1,4 +1,4 @@
-// Books and keys for the other tests to use.
+// Books for the other tests to use.
 import ./book { Book, PageSetup }
 import ./pieces { Hymn, Lines, Piece, Reading, Tune }
 
@@ -75,20 +75,4 @@ pub fn has_themes_together(book: Book) -> Bool {
   var runs = book.pieces.filter_map(piece => piece.theme())
   runs.dedup()
   runs.all(theme => runs.count(other => other == theme) == 1)
-}
-
-// What terminals send for a key, a click or a paste.
-pub table Code | bytes: Str {
-  left         | "\x1b[D"
-  down         | "\x1b[B"
-  keypad_left  | "\x1bOD"
-  ctrl_left    | "\x1b[1;5D"
-  shift_left   | "\x1bO1;2D"
-  rxvt_up      | "\x1bOa"
-  delete       | "\x1b[3~"
-  console_f4   | "\x1b[[D"
-  click        | "\x1b[<0;9;15M"
-  old_click    | "\x1b[M D*"
-  paste        | "\x1b[200~Deo]\x1b[201~"
-  accent       | "é"
 }

@@ -1,21 +1,12 @@
 // A Session runs the view with no terminal.
 import ./book { Book, PageSetup }
 import ./hymn_list
+import ./keystrokes { clear_field, delete, down, end, escape, home, left, right, up }
 import ./pieces { Piece }
 import ./plan
 import ./samples {
   book_of, has_themes_together, hymn, pinned, reading, slane_16, small_book, titles, whole_tunes,
 }
-
-const up = "\x1b[A"
-const down = "\x1b[B"
-const right = "\x1b[C"
-const left = "\x1b[D"
-const home = "\x1b[H"
-const end = "\x1b[F"
-const delete = "\x1b[3~"
-const clear_field = "\x15"
-const escape = "\x1b"
 
 type Desk { app: App, session: ui.Session, rows: List<Text> = [] }
 
@@ -141,8 +132,8 @@ test "Enter puts a piece down or edits it, and Delete removes it" {
 
 // Otherwise Esc would throw away a change that was made meanwhile, and it couldn't be undone.
 test "while a piece is carried, no key changes the book in another way" {
-  key = each("D", "\x1b[3~", "]", "f", "u", "U", "a", "r", "e", "p", "*")
-  desk = after("{end}Dr1\t1\ru\x1b[H {down}{key}")
+  key = each("D", delete, "]", "f", "u", "U", "a", "r", "e", "p", "*")
+  desk = after("{end}Dr1\t1\ru{home} {down}{key}")
   expect desk.order() == "Wake Come Hark Rise" and desk.app.screen is :order
   expect desk.app.is_carrying() and not desk.shows("*")
 }
