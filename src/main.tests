@@ -1,6 +1,5 @@
 // These tests run the real main on a simulated machine.
 import unix
-import extra/tui
 import server/scenarios {
   HostProcess, becomes_true, main_host, power_loss, read_file, read_file_bytes, remove_file,
   run_command, set_disk_fault, start_command, wait, write_file,
@@ -9,41 +8,14 @@ import ./book { Book, PageSetup }
 import ./edition { Edition }
 import ./keystrokes { Code, clear_field, ctrl_c, ctrl_z, down, escape, home }
 import ./plan
-import ./samples { book_of, hymn, reading, small_book, titles }
+import ./samples { book_of, example_list, hymn, reading, titles }
+import ./simulated {
+  FileNumber, Leaving, backup_path, book_path, leave, original, plan_has, plan_path, quit,
+  rescue_path, saved_book, saved_order, screen, start_hymnal, start_on_small_book, swap_keys,
+  swapped, their_book, with_book,
+}
 
 with scenarios
-
-const book_path = "ours/book.json"
-const plan_path = "ours/page-plan.txt"
-const original = "Abide with me Be thou my vision"
-const swapped = "Be thou my vision Abide with me"
-const swap_keys = " {down} "
-
-fn saved_book() -> Book { Book.from_json(read_file(book_path) else panic("no book")) }
-
-fn saved_order() -> Text { titles(saved_book()) }
-
-fn with_book(scene: fn()) {
-  saved = book_of([hymn("Abide with me", 12), hymn("Be thou my vision", 14)]).to_json()
-  scenarios.run(main, autostart: false, files: [(book_path, saved)], scene)
-}
-
-fn screen(program: HostProcess) -> Text {
-  var pane = tui.Pane.new(80, 24, 0)
-  _ = pane.push(program.terminal_output().bytes)
-  pane.frame(0).text()
-}
-
-fn start_hymnal(arguments: Str = "ours") -> HostProcess {
-  program = start_command(arguments, has_terminal: true)
-  expect becomes_true(5s, () => screen(program).contains("quit"))
-  program
-}
-
-fn quit(program: HostProcess) {
-  program.type_text("q")
-  expect program.wait_for_exit(5s) == 0
-}
 
 test "it shows the book in the folder, until q is pressed" {
   with_book(() => {
@@ -59,11 +31,6 @@ test "Ctrl-C isn't a success, but the work is saved" {
     program.type_text("{swap_keys}{ctrl_c}")
     expect program.wait_for_exit(5s) == 130 and saved_order() == swapped
   })
-}
-
-fn start_on_small_book() -> HostProcess {
-  write_file(book_path, small_book().to_json())
-  start_hymnal()
 }
 
 test "leaving keeps a piece where it's being carried, but not what's typed into an open form" {
@@ -113,8 +80,6 @@ test "a new folder starts an empty book" {
     expect read_file("new/book.json") == Book.new().to_json()
   })
 }
-
-fn plan_has(text: Str) -> Bool { (read_file(plan_path) else "").contains(text) }
 
 test "the plan is written afresh at the start, and after each change" {
   with_book(() => {
@@ -204,7 +169,7 @@ test "a plan that can't be written is reported, and doesn't hold up the book" {
       () => saved_order() == swapped and screen(program).contains("Not saved"),
     )
     program.type_text("q")
-    expect program.wait_for_exit(5s) == 1 and read_file(our_copy_path(1)) is none
+    expect program.wait_for_exit(5s) == 1 and read_file(rescue_path(1)) is none
   })
 }
 
@@ -264,28 +229,24 @@ test "a book.json that's deleted during a meeting is there again after it" {
   })
 }
 
-fn copy_path(number: Int) -> Text { "ours/book-other-{number}.json" }
-
-fn their_book() -> Text { book_of([hymn("Abide with us", 12)]).to_json() }
-
 test "a book.json that was changed from outside is kept and named, and then ours is saved" {
   with_book(() => {
     program = start_hymnal()
     write_file(book_path, their_book())
     program.type_text(swap_keys)
     wait(1s)
-    expect read_file(copy_path(1)) == their_book() and saved_order() == swapped
+    expect read_file(backup_path(1)) == their_book() and saved_order() == swapped
     expect screen(program).contains("book-other-1.json")
 
     program.type_text("{home}{swap_keys}")
     wait(1s)
-    expect read_file(copy_path(2)) is none and saved_order() == original
+    expect read_file(backup_path(2)) is none and saved_order() == original
     expect screen(program).contains("book-other-1.json")
 
     write_file(book_path, "not a book")
     program.type_text("{home}{swap_keys}")
     wait(1s)
-    expect read_file(copy_path(2)) == "not a book" and read_file(copy_path(1)) == their_book()
+    expect read_file(backup_path(2)) == "not a book" and read_file(backup_path(1)) == their_book()
     expect screen(program).contains("book-other-2.json") and saved_order() == swapped
     quit(program)
   })
@@ -314,14 +275,14 @@ test "a book.json that can't be kept is left alone, and that's a failed save" {
   with_book(() => {
     program = start_hymnal()
     write_file(book_path, their_book())
-    main_host().edit_disk(disk => disk.denied = [each(copy_path(1), book_path)])
+    main_host().edit_disk(disk => disk.denied = [each(backup_path(1), book_path)])
     program.type_text(swap_keys)
     wait(1s)
     expect screen(program).contains("Not saved") and read_file(book_path) == their_book()
 
     program.type_text("q")
     expect program.wait_for_exit(5s) == 1
-    expect titles(Book.from_json(read_file(our_copy_path(1)) else "")) == swapped
+    expect titles(Book.from_json(read_file(rescue_path(1)) else "")) == swapped
     expect read_file(book_path) == their_book() and not screen(program).contains("someone else had")
   })
 }
@@ -339,7 +300,7 @@ test "if there's room for the copy but not for our book, trying again makes no m
     main_host().edit_disk(disk => disk.free_bytes = 1_000_000)
     quit(program)
     expect saved_order() == swapped
-    expect read_file(copy_path(1)) == "x" and read_file(copy_path(2)) is none
+    expect read_file(backup_path(1)) == "x" and read_file(backup_path(2)) is none
   })
 }
 
@@ -366,8 +327,8 @@ test "whatever fails, someone else's book is in book.json or in just one copy" {
     program.type_text("q")
     exit_code = program.wait_for_exit(1m)
     power_loss()
-    expect read_file(book_path) == their_book() or read_file(copy_path(1)) == their_book()
-    expect read_file(copy_path(2)) is none
+    expect read_file(book_path) == their_book() or read_file(backup_path(1)) == their_book()
+    expect read_file(backup_path(2)) is none
     if exit_code == 0 {
       expect saved_order() == swapped and program.terminal_output().contains("book-other-1.json")
     }
@@ -385,8 +346,6 @@ test "a copy is named after the screen has gone, if q comes during the save that
     expect program.wait_for_exit(1m) == 0 and screen(program).contains("book-other-1.json")
   })
 }
-
-fn our_copy_path(number: Int) -> Text { "ours/book-ours-{number}.json" }
 
 // Opens the folder, types the keys, and has someone replace book.json once that's been saved.
 fn start_and_be_replaced(keys: Str) -> (HostProcess, Book) {
@@ -406,7 +365,7 @@ test "if book.json has been replaced, q keeps our book in a file that opens as i
     expect titles(ours) == swapped and ours.pieces[1].is_pinned() and ours.setup.first_page == 7
     program.type_text("q")
     expect program.wait_for_exit(5s) == 1 and read_file(book_path) == their_book()
-    kept = read_file(our_copy_path(1)) else panic("our book isn't in a file")
+    kept = read_file(rescue_path(1)) else panic("our book isn't in a file")
     expect screen(program).contains("book-ours-1.json")
     expect not program.terminal_output().contains("first_line")
 
@@ -427,14 +386,14 @@ test "so does closing the terminal, under the next number, but an ordinary meeti
     (second, second_book) = start_and_be_replaced(swap_keys)
     second.signal(:hup)
     expect second.wait_for_exit(5s) == 129 and titles(second_book) == "Rejoice Ride on"
-    expect read_file(our_copy_path(2)) == second_book.to_json()
-    expect read_file(our_copy_path(1)) == first_book.to_json()
+    expect read_file(rescue_path(2)) == second_book.to_json()
+    expect read_file(rescue_path(1)) == first_book.to_json()
 
     write_file(book_path, their_longer_book())
     third = start_hymnal()
     third.type_text(swap_keys)
     quit(third)
-    expect saved_order() == "Rejoice Ride on" and read_file(our_copy_path(3)) is none
+    expect saved_order() == "Rejoice Ride on" and read_file(rescue_path(3)) is none
   })
 }
 
@@ -447,8 +406,8 @@ test "if book.json is replaced twice, all three versions are in files, and the n
     wait(1s)
     write_file(book_path, "second")
     expect leave(program, :quit) == 1
-    expect read_file(copy_path(1)) == "first" and read_file(book_path) == "second"
-    expect titles(Book.from_json(read_file(our_copy_path(1)) else "")) == "B C"
+    expect read_file(backup_path(1)) == "first" and read_file(book_path) == "second"
+    expect titles(Book.from_json(read_file(rescue_path(1)) else "")) == "B C"
     expect screen(program).starts_with(
       "hymnal: book-other-1.json has what someone else had put in book.json\n"
         + "hymnal: can't save, so our book is kept as book-ours-1.json: "
@@ -499,35 +458,16 @@ table SavedFile | path: Str {
 type Happening = swap | delete(SavedFile) | damage(SavedFile) | put_back(SavedFile)
 type Meeting = List<Happening> where it.size <= 6
 
-// Each way to end a meeting, with its exit code if the last save works, and if it fails.
-table Leaving | saved: Int | unsaved: Int {
-  quit        | 0          | 1
-  ctrl_c      | 130        | 1
-  terminate   | 143        | 143
-  hang_up     | 129        | 129
-}
-
-fn leave(program: HostProcess, leaving: Leaving) -> Int? {
-  match leaving {
-    :quit => program.type_text("q")
-    :ctrl_c => program.type_text(ctrl_c)
-    :terminate => program.signal(:term)
-    :hang_up => program.signal(:hup)
-  }
-
-  program.wait_for_exit(5s)
-}
-
 test "whatever is done to the files, and however we leave, a file has the book on the screen" (
   meeting: Meeting,
   leaving: Leaving,
-  earlier_copies: Set<CopyNumber>,
+  earlier_copies: Set<FileNumber>,
 ) {
   with_book(() => {
     var copies = Map<Int, Text>()
     for number in earlier_copies {
       copies[number] = "earlier"
-      write_file(our_copy_path(number), "earlier")
+      write_file(rescue_path(number), "earlier")
     }
 
     program = start_hymnal()
@@ -562,9 +502,7 @@ test "whatever is done to the files, and however we leave, a file has the book o
       expect program.terminal_output().contains("book-ours-{number}.json")
     }
 
-    for number in 1..=5 {
-      expect read_file(our_copy_path(number)) == copies.get(number)
-    }
+    for number in 1..=5 { expect read_file(rescue_path(number)) == copies.get(number) }
 
     expect not program.terminal_output().contains("first_line")
   })
@@ -578,7 +516,7 @@ test "a signal that comes during the last save doesn't keep our book from a file
     if first is :quit { program.type_text("q") } else { program.signal(:hup) }
     wait(100ms)
     exit_code = leave(program, second)
-    expect read_file(our_copy_path(1)) == ours.to_json()
+    expect read_file(rescue_path(1)) == ours.to_json()
     if first is :quit { expect exit_code == second.unsaved }
   })
 }
@@ -593,7 +531,7 @@ test "whatever fails as our book is kept, it ends in a whole file that's named, 
     })
 
     power_loss()
-    (kept, output) = (read_file(our_copy_path(1)), program.terminal_output().replace("\r", ""))
+    (kept, output) = (read_file(rescue_path(1)), program.terminal_output().replace("\r", ""))
     expect read_file(book_path) == their_book() and (kept is none or kept == ours.to_json())
     if exit_code == 1 {
       expect output.contains(ours.to_json())
@@ -617,8 +555,7 @@ fn replace_book(replacement: Replacement, first: Book, saved: Book) {
 }
 
 // Before one of our moves, someone may replace book.json, and may clear away one of the copies.
-data Round { replacement: Replacement?, cleared: CopyNumber? }
-type CopyNumber = Int where 1 <= it <= 3
+data Round { replacement: Replacement?, cleared: FileNumber? }
 type Rounds = List<Round> where it.size <= 4
 
 test "whatever else is in book.json when we save is kept, once, under the lowest free number" (
@@ -629,13 +566,13 @@ test "whatever else is in book.json when we save is kept, once, under the lowest
     // The copies that should be there, by number. One is left from an earlier meeting.
     var copies = Map<Int, List<u8>>(), latest: Int? = none
     copies[2] = copy "earlier".bytes
-    write_file(copy_path(2), "earlier")
+    write_file(backup_path(2), "earlier")
     program = start_hymnal()
     first = saved_book()
     var shown = copy first
     for at, round in rounds {
       if round.cleared is some(number) and copies.swap_remove(number) is not none {
-        remove_file(copy_path(number))
+        remove_file(backup_path(number))
       }
 
       if round.replacement is some(replacement) { replace_book(replacement, first, shown) }
@@ -652,7 +589,7 @@ test "whatever else is in book.json when we save is kept, once, under the lowest
 
       expect saved_book() == shown
       for number in 1..=6 {
-        expect read_file_bytes(copy_path(number)) == copies.get(number)
+        expect read_file_bytes(backup_path(number)) == copies.get(number)
         expect screen(program).contains("book-other-{number}.json") == (latest == number)
       }
     }
@@ -703,7 +640,7 @@ test "whatever fails, a change that was undone isn't in the files after a clean 
     }
 
     // Nor is what that save left taken for someone else's work.
-    expect read_file(copy_path(1)) is none
+    expect read_file(backup_path(1)) is none
   })
 }
 
@@ -844,8 +781,6 @@ test "a book that was saved earlier cuts a tune as it did, until it's told to ke
     expect plan_has(whole)
   })
 }
-
-const example_list: [u8] = embed "../examples/hymns.csv"
 
 test "O saves eight pages of the example" {
   with_book(() => {

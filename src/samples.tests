@@ -28,6 +28,8 @@ pub fn small_book() -> Book {
   book_of(["A", "B", "C"].map(line => hymn(line, 20)), PageSetup {})
 }
 
+pub const example_list: [u8] = embed "../examples/hymns.csv"
+
 pub fn titles(book: Book) -> Text { book.pieces.map(piece => piece.title()).join(" ") }
 
 // These are for generated books. They have few themes and tunes, so that hymns often share them.
