@@ -1,13 +1,11 @@
-// These tests run the real main on a simulated machine.
-import server/scenarios {
-  becomes_true, power_loss, read_file, run_command, set_disk_fault, start_command, wait, write_file,
-}
+// How the real main opens a book, or refuses to, and how it leaves the terminal.
+import server/scenarios { becomes_true, read_file, run_command, start_command, wait, write_file }
 import ./book { Book }
-import ./keystrokes { clear_field, ctrl_z, down }
+import ./keystrokes { clear_field, down }
 import ./samples { book_of, hymn, reading }
 import ./simulated {
-  Leaving, backup_path, book_path, leave, original, plan_has, plan_path, quit, rescue_path,
-  saved_book, saved_order, screen, start_hymnal, swap_keys, swapped, with_book,
+  Leaving, book_path, leave, plan_has, quit, saved_order, screen, start_hymnal, swap_keys, swapped,
+  with_book,
 }
 
 with scenarios
@@ -20,201 +18,10 @@ test "it shows the book in the folder, until q is pressed" {
   })
 }
 
-test "a file that isn't a book is left alone" {
-  with_book(() => {
-    write_file(book_path, "shopping list")
-    program = start_command("ours", has_terminal: true)
-    expect program.wait_for_exit(5s) == 1 and screen(program).contains("can't read book.json")
-    expect read_file(book_path) == "shopping list"
-  })
-}
-
-test "a book whose theme was split by hand is left alone, and the theme is named" {
-  with_book(() => {
-    book = book_of([hymn("a", 5, "Lent"), hymn("b", 5, "Easter"), hymn("c", 5, "Advent")])
-    split = book.to_json().replace("Advent", "Lent")
-    write_file(book_path, split)
-    ended = run_command("ours")
-    expect ended.exit_code == 1 and read_file(book_path) == split
-    expect ended.stderr
-      == "hymnal: can't read book.json: the hymns on the theme Lent aren't together\n"
-  })
-}
-
-test "it says so if there's no terminal" {
-  with_book(() => {
-    ended = run_command("ours")
-    expect ended.exit_code == 1 and ended.stderr.contains("can't use the terminal")
-  })
-}
-
 test "a new folder starts an empty book" {
   with_book(() => {
     quit(start_hymnal("new"))
     expect read_file("new/book.json") == Book.new().to_json()
-  })
-}
-
-test "the plan is written afresh at the start, and after each change" {
-  with_book(() => {
-    write_file(plan_path, "out of date")
-    program = start_hymnal()
-    expect becomes_true(1s, () => plan_has("1  Abide with me"))
-    program.type_text(swap_keys)
-    quit(program)
-    expect plan_has("2  Abide with me")
-  })
-}
-
-test "a change is saved within a second, and outlasts a power cut" {
-  with_book(() => {
-    start_hymnal().type_text(swap_keys)
-    wait(1s)
-    power_loss()
-    expect saved_order() == swapped
-  })
-}
-
-test "it's saved just as soon while a piece is carried, another screen is open or keys keep coming" {
-  with_book(() => {
-    program = start_hymnal()
-    program.type_text(each(" {down}", "{swap_keys}i", "{swap_keys}a", "{swap_keys}?"))
-    for _ in 0..20 {
-      program.type_text("x")
-      wait(50ms)
-    }
-
-    power_loss()
-    expect saved_order() == swapped
-  })
-}
-
-test "a change that's made just before Ctrl-Z outlasts a power cut" {
-  with_book(() => {
-    start_hymnal().type_text("{swap_keys}{ctrl_z}")
-    wait(1s)
-    power_loss()
-    expect saved_order() == swapped
-  })
-}
-
-test "a change is saved before a search begins, but not at each o that's typed into a field" {
-  (keys, expected) = each(("o", swapped), ("O", swapped), ("ao", original), ("iO", original))
-  with_book(() => {
-    program = start_hymnal()
-    expect becomes_true(1s, () => plan_has("Abide"))
-
-    // The timer's next save is due a second after the start, which is 200 ms from now.
-    program.type_text("{swap_keys}{keys}")
-    wait(100ms)
-    expect saved_order() == expected
-  })
-}
-
-// The event loop handles some of these itself.
-test "no control key, on any screen, keeps a change from being saved within a second" {
-  opening = each("", " ", "i", "a", "?")
-  key = Char(u8(each(0..32)))
-  with_book(() => {
-    start_hymnal().type_text("{swap_keys}{opening}{key}")
-    wait(1s)
-    power_loss()
-    expect saved_order() == swapped
-  })
-}
-
-test "a change that leaves the order alone is saved too" {
-  with_book(() => {
-    program = start_hymnal()
-    program.type_text("p\t{clear_field}7\r")
-    expect becomes_true(1s, () => saved_book().setup.first_page == 7 and plan_has("Page 7"))
-    program.type_text("e\t\t{clear_field}3\r")
-    expect becomes_true(1s, () => saved_book().pieces[0].lines() == 3 and plan_has("lines 1–3 "))
-  })
-}
-
-test "a plan that can't be written is reported, and doesn't hold up the book" {
-  with_book(() => {
-    write_file("ours/page-plan.txt/in-the-way", "")
-    program = start_hymnal()
-    program.type_text(swap_keys)
-    expect becomes_true(
-      1s,
-      () => saved_order() == swapped and screen(program).contains("Not saved"),
-    )
-    program.type_text("q")
-    expect program.wait_for_exit(5s) == 1 and read_file(rescue_path(1)) is none
-  })
-}
-
-test "however it ends, the mouse and the marking of pastes are turned off again" {
-  with_book(() => {
-    program = start_hymnal()
-    _ = leave(program, each(Leaving.all))
-    for mode in ["1000", "1002", "1006", "2004", "1049"] {
-      expect program.terminal_output().split_text("\x1b[?{mode}").last()?.starts_with("l") == true
-    }
-  })
-}
-
-test "a full disk is shown until a save works" {
-  with_book(() => {
-    program = start_hymnal()
-    set_disk_fault(:full)
-    program.type_text(swap_keys)
-    expect becomes_true(2s, () => screen(program).contains("Not saved"))
-    expect saved_order() == original
-
-    set_disk_fault(:ok)
-    expect becomes_true(2s, () => not screen(program).contains("Not saved"))
-    expect saved_order() == swapped
-  })
-}
-
-test "a second copy can't open the same book until the first has quit" {
-  with_book(() => {
-    first = start_hymnal()
-    second = start_command("ours", has_terminal: true)
-    first.type_text(swap_keys)
-    expect second.wait_for_exit(5s) == 1 and screen(second).contains("already open")
-    quit(first)
-    quit(start_hymnal())
-    expect saved_order() == swapped
-  })
-}
-
-// A save that fails may still have replaced the file, so the undo has to be written as well.
-test "whatever fails, a change that was undone isn't in the files after a clean exit" {
-  with_book(() => {
-    program = start_hymnal()
-    wait(600ms)
-    simulate(() => {
-      program.type_text(swap_keys)
-      wait(500ms)
-    })
-
-    program.type_text("uq")
-    if program.wait_for_exit(1m) == 0 {
-      expect saved_order() == original and plan_has("1  Abide with me")
-    }
-
-    // Nor is what that save left taken for someone else's work.
-    expect read_file(backup_path(1)) is none
-  })
-}
-
-test "an undo is saved, though a panic in the save before it rolled the screen's state back" {
-  with_book(() => {
-    program = start_hymnal()
-    wait(600ms)
-    simulate(replay: "cancel(Disk.sync_yielding, 2), task_panic(Disk.sync, 1)", () => {
-      program.type_text(swap_keys)
-      wait(500ms)
-    })
-
-    expect saved_order() == swapped
-    program.type_text("u")
-    expect becomes_true(1s, () => saved_order() == original)
   })
 }
 
@@ -263,5 +70,55 @@ test "a book that was saved earlier cuts a tune as it did, until it's told to ke
     expect screen(again).contains("10 lines wasted")
     quit(again)
     expect plan_has(whole)
+  })
+}
+
+test "a file that isn't a book is left alone" {
+  with_book(() => {
+    write_file(book_path, "shopping list")
+    program = start_command("ours", has_terminal: true)
+    expect program.wait_for_exit(5s) == 1 and screen(program).contains("can't read book.json")
+    expect read_file(book_path) == "shopping list"
+  })
+}
+
+test "a book whose theme was split by hand is left alone, and the theme is named" {
+  with_book(() => {
+    book = book_of([hymn("a", 5, "Lent"), hymn("b", 5, "Easter"), hymn("c", 5, "Advent")])
+    split = book.to_json().replace("Advent", "Lent")
+    write_file(book_path, split)
+    ended = run_command("ours")
+    expect ended.exit_code == 1 and read_file(book_path) == split
+    expect ended.stderr
+      == "hymnal: can't read book.json: the hymns on the theme Lent aren't together\n"
+  })
+}
+
+test "a second copy can't open the same book until the first has quit" {
+  with_book(() => {
+    first = start_hymnal()
+    second = start_command("ours", has_terminal: true)
+    first.type_text(swap_keys)
+    expect second.wait_for_exit(5s) == 1 and screen(second).contains("already open")
+    quit(first)
+    quit(start_hymnal())
+    expect saved_order() == swapped
+  })
+}
+
+test "it says so if there's no terminal" {
+  with_book(() => {
+    ended = run_command("ours")
+    expect ended.exit_code == 1 and ended.stderr.contains("can't use the terminal")
+  })
+}
+
+test "however it ends, the mouse and the marking of pastes are turned off again" {
+  with_book(() => {
+    program = start_hymnal()
+    _ = leave(program, each(Leaving.all))
+    for mode in ["1000", "1002", "1006", "2004", "1049"] {
+      expect program.terminal_output().split_text("\x1b[?{mode}").last()?.starts_with("l") == true
+    }
   })
 }
