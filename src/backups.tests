@@ -12,7 +12,7 @@ import ./simulated {
 
 with scenarios
 
-test "a book.json that was changed from outside is kept and named, and then ours is saved" {
+test "a book.json that was changed from outside is backed up and named, and then ours is saved" {
   with_book(() => {
     program = start_hymnal()
     write_file(book_path, their_book())
@@ -35,7 +35,7 @@ test "a book.json that was changed from outside is kept and named, and then ours
   })
 }
 
-test "the copy is named on every screen" {
+test "the backup is named on every screen" {
   with_book(() => {
     program = start_hymnal()
     write_file(book_path, their_book())
@@ -45,7 +45,7 @@ test "the copy is named on every screen" {
   })
 }
 
-test "a book.json that appears in a new folder before the first save is kept" {
+test "a book.json that appears in a new folder before the first save is backed up" {
   with_book(() => {
     program = start_hymnal("new")
     write_file("new/book.json", their_book())
@@ -54,7 +54,7 @@ test "a book.json that appears in a new folder before the first save is kept" {
   })
 }
 
-test "a book.json that can't be kept is left alone, and that's a failed save" {
+test "a book.json that can't be backed up is left alone, and that's a failed save" {
   with_book(() => {
     program = start_hymnal()
     write_file(book_path, their_book())
@@ -70,7 +70,7 @@ test "a book.json that can't be kept is left alone, and that's a failed save" {
   })
 }
 
-test "if there's room for the copy but not for our book, trying again makes no more copies" {
+test "if there's room for the backup but not for our book, trying again makes no more backups" {
   with_book(() => {
     program = start_hymnal()
     wait(1s)
@@ -87,7 +87,7 @@ test "if there's room for the copy but not for our book, trying again makes no m
   })
 }
 
-test "a copy that's made at exit is named, though our book then can't be saved" {
+test "a backup that's made at exit is named, though our book then can't be saved" {
   with_book(() => {
     program = start_hymnal()
     write_file(book_path, "x")
@@ -97,7 +97,7 @@ test "a copy that's made at exit is named, though our book then can't be saved" 
   })
 }
 
-test "a copy is named after the screen has gone, if q comes during the save that makes it" {
+test "a backup is named after the screen has gone, if q comes during the save that makes it" {
   with_book(() => {
     program = start_hymnal()
     write_file(book_path, their_book())
@@ -109,7 +109,7 @@ test "a copy is named after the screen has gone, if q comes during the save that
   })
 }
 
-test "whatever fails, someone else's book is in book.json or in just one copy" {
+test "whatever fails, someone else's book is in book.json or in just one backup" {
   with_book(() => {
     program = start_hymnal()
     wait(600ms)
@@ -144,24 +144,24 @@ fn replace_book(replacement: Replacement, first: Book, saved: Book) {
   }
 }
 
-// Before one of our moves, someone may replace book.json, and may clear away one of the copies.
+// Before one of our moves, someone may replace book.json, and may clear away one of the backups.
 data Round { replacement: Replacement?, cleared: FileNumber? }
 type Rounds = List<Round> where it.size <= 4
 
-test "whatever else is in book.json when we save is kept, once, under the lowest free number" (
+test "whatever else is in book.json when we save is backed up, once, under the lowest free number" (
   rounds: Rounds,
   quits_at_once: Bool,
 ) {
   with_book(() => {
-    // The copies that should be there, by number. One is left from an earlier meeting.
-    var copies = Map<Int, List<u8>>(), latest: Int? = none
-    copies[2] = copy "earlier".bytes
+    // The backups that should be there, by number. One is left from an earlier meeting.
+    var backups = Map<Int, List<u8>>(), latest: Int? = none
+    backups[2] = copy "earlier".bytes
     write_file(backup_path(2), "earlier")
     program = start_hymnal()
     first = saved_book()
     var shown = copy first
     for at, round in rounds {
-      if round.cleared is some(number) and copies.swap_remove(number) is not none {
+      if round.cleared is some(number) and backups.swap_remove(number) is not none {
         remove_file(backup_path(number))
       }
 
@@ -169,8 +169,8 @@ test "whatever else is in book.json when we save is kept, once, under the lowest
       if read_file_bytes(book_path) is some(found)
           and found.utf8_lossy().replace("\r", "") != shown.to_json() {
         var number = 1
-        while copies.has(number) { number += 1 }
-        (copies[number], latest) = (found, number)
+        while backups.has(number) { number += 1 }
+        (backups[number], latest) = (found, number)
       }
 
       _ = shown.move(0, 1)
@@ -179,7 +179,7 @@ test "whatever else is in book.json when we save is kept, once, under the lowest
 
       expect saved_book() == shown
       for number in 1..=6 {
-        expect read_file_bytes(backup_path(number)) == copies.get(number)
+        expect read_file_bytes(backup_path(number)) == backups.get(number)
         expect screen(program).contains("book-other-{number}.json") == (latest == number)
       }
     }

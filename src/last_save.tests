@@ -86,17 +86,17 @@ fn start_and_be_replaced(keys: Str) -> (HostProcess, Book) {
   (program, ours)
 }
 
-test "if book.json has been replaced, q keeps our book in a file that opens as it was" {
+test "if book.json has been replaced, q rescues our book in a file that opens as it was" {
   with_book(() => {
     (program, ours) = start_and_be_replaced("{swap_keys}*p\t{clear_field}7\t{clear_field}yes\r")
     expect titles(ours) == swapped and ours.pieces[1].is_pinned() and ours.setup.first_page == 7
     program.type_text("q")
     expect program.wait_for_exit(5s) == 1 and read_file(book_path) == their_book()
-    kept = read_file(rescue_path(1)) else panic("our book isn't in a file")
+    rescued = read_file(rescue_path(1)) else panic("our book isn't in a file")
     expect screen(program).contains("book-ours-1.json")
     expect not program.terminal_output().contains("first_line")
 
-    write_file("new/book.json", kept)
+    write_file("new/book.json", rescued)
     quit(start_hymnal("new"))
     expect read_file("new/page-plan.txt") == plan.text(Edition.of(ours))
     expect read_file("new/book.json") == ours.to_json()
@@ -201,7 +201,7 @@ test "if the whole folder has been deleted, the book is printed, and the folder 
   })
 }
 
-test "whatever fails as our book is kept, it ends in a whole file that's named, or is printed" {
+test "whatever fails as our book is rescued, it ends in a whole file that's named, or is printed" {
   with_book(() => {
     (program, ours) = start_and_be_replaced(swap_keys)
     var exit_code: Int? = none
@@ -211,11 +211,11 @@ test "whatever fails as our book is kept, it ends in a whole file that's named, 
     })
 
     power_loss()
-    (kept, output) = (read_file(rescue_path(1)), program.terminal_output().replace("\r", ""))
-    expect read_file(book_path) == their_book() and (kept is none or kept == ours.to_json())
+    (rescued, output) = (read_file(rescue_path(1)), program.terminal_output().replace("\r", ""))
+    expect read_file(book_path) == their_book() and (rescued is none or rescued == ours.to_json())
     if exit_code == 1 {
       expect output.contains(ours.to_json())
-        or (kept is not none and output.contains("kept as book-ours-1.json"))
+        or (rescued is not none and output.contains("kept as book-ours-1.json"))
     }
   })
 }
@@ -232,18 +232,18 @@ type Meeting = List<Happening> where it.size <= 6
 test "whatever is done to the files, and however we leave, a file has the book on the screen" (
   meeting: Meeting,
   leaving: Leaving,
-  earlier_copies: Set<FileNumber>,
+  earlier_rescues: Set<FileNumber>,
 ) {
   with_book(() => {
-    var copies = Map<Int, Text>()
-    for number in earlier_copies {
-      copies[number] = "earlier"
+    var rescues = Map<Int, Text>()
+    for number in earlier_rescues {
+      rescues[number] = "earlier"
       write_file(rescue_path(number), "earlier")
     }
 
     program = start_hymnal()
     wait(1s)
-    first_copies = SavedFile.all.map(file => read_file(file.path) else panic("it's saved"))
+    first_versions = SavedFile.all.map(file => read_file(file.path) else panic("it's saved"))
     var shown = saved_book()
     for happening in meeting {
       match happening {
@@ -254,7 +254,7 @@ test "whatever is done to the files, and however we leave, a file has the book o
         }
         :delete(file) => remove_file(file.path)
         :damage(file) => write_file(file.path, "shopping list")
-        :put_back(file) => write_file(file.path, first_copies[Int(file)])
+        :put_back(file) => write_file(file.path, first_versions[Int(file)])
       }
     }
 
@@ -268,12 +268,12 @@ test "whatever is done to the files, and however we leave, a file has the book o
       // That may be someone else's work, so quitting mustn't erase it either.
       expect exit_code == leaving.unsaved and read_file(book_path) == found
       var number = 1
-      while copies.has(number) { number += 1 }
-      copies[number] = shown.to_json()
+      while rescues.has(number) { number += 1 }
+      rescues[number] = shown.to_json()
       expect program.terminal_output().contains("book-ours-{number}.json")
     }
 
-    for number in 1..=5 { expect read_file(rescue_path(number)) == copies.get(number) }
+    for number in 1..=5 { expect read_file(rescue_path(number)) == rescues.get(number) }
 
     expect not program.terminal_output().contains("first_line")
   })

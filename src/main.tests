@@ -43,7 +43,7 @@ test "a book that was saved earlier has no pins, and keeps those that it's given
   })
 }
 
-test "a book that was saved earlier cuts a tune as it did, until it's told to keep them whole" {
+test "a book that was saved earlier cuts a tune, until it's told to keep them whole" {
   with_book(() => {
     write_file(
       book_path,
@@ -94,7 +94,7 @@ test "a book whose theme was split by hand is left alone, and the theme is named
   })
 }
 
-test "a second copy can't open the same book until the first has quit" {
+test "a second run can't open the same book until the first has quit" {
   with_book(() => {
     first = start_hymnal()
     second = start_command("ours", has_terminal: true)
