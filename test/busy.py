@@ -2,86 +2,11 @@
 """Checks that work is saved while the built program is busy with a very large book, or its terminal
 is frozen. A simulated machine can't show that, since its computations and output take no time."""
 import csv
-import fcntl
 import json
-import os
-import pty
-import select
 import shutil
 import signal
-import struct
-import termios
-import time
 
-DOWN = "\x1b[B"
-
-
-def without_control(path, flags):
-    return os.open(path, flags | os.O_NOCTTY)
-
-
-class Hymnal:
-    """The program, on a terminal of its own."""
-
-    def __init__(self, *arguments):
-        self.child, self.terminal = pty.fork()
-        if self.child == 0:
-            os.execve(os.environ["PROGRAM"], ["hymnal", *arguments], {**os.environ, "TERM": "xterm"})
-        fcntl.ioctl(self.terminal, termios.TIOCSWINSZ, struct.pack("HHHH", 40, 120, 0, 0))
-        self.shown, deadline = b"", time.monotonic() + 20
-        while b"quit" not in self.shown:
-            assert time.monotonic() < deadline, self.shown[-500:]
-            self.watch(0.01)
-
-    def __enter__(self):
-        return self
-
-    def __exit__(self, *_):
-        if self.child:
-            os.kill(self.child, signal.SIGKILL)
-            os.waitpid(self.child, 0)
-        self.close_terminal()
-
-    def watch(self, seconds):
-        """Waits, and reads the output so that the program isn't held up."""
-        deadline = time.monotonic() + seconds
-        while (left := deadline - time.monotonic()) > 0:
-            if select.select([self.terminal] if self.terminal else [], [], [], left)[0]:
-                try:
-                    self.shown += os.read(self.terminal, 65536)
-                except OSError:  # This is how Linux reports that the program has ended.
-                    self.close_terminal()
-
-    def press(self, keys, then_wait=0):
-        os.write(self.terminal, keys.encode())
-        self.watch(then_wait)
-
-    def freeze(self):
-        """Stops the terminal from taking output, as a stalled connection does."""
-        with open(f"/proc/{self.child}/fd/1", "wb", opener=without_control) as output:
-            termios.tcflow(output, termios.TCOOFF)
-
-    def close_terminal(self):
-        if self.terminal:
-            os.close(self.terminal)
-        self.terminal = None
-
-    def exit_code(self):
-        """Waits for the end. The code is negative if that came by a signal."""
-        for _ in range(400):
-            self.watch(0.05)
-            ended, status = os.waitpid(self.child, os.WNOHANG)
-            if ended:
-                self.child = None
-                return os.waitstatus_to_exitcode(status)
-        raise SystemExit("it didn't end")
-
-    def stop(self, how):
-        if how == signal.SIGHUP:
-            self.close_terminal()
-        else:
-            os.kill(self.child, how)
-        assert self.exit_code() == -how, self.shown[-500:]
+from on_terminal import DOWN, Hymnal
 
 
 def import_book(folder, section_size):
@@ -124,8 +49,8 @@ def check_stopped(folder, keys, how):
         assert lacks_first_hymn(), f"D was lost at {how.name}, after {keys[:9]!r}"
 
 
-def check_kept(folder, keys, how):
-    """Only the last save can keep our book once book.json has been replaced."""
+def check_rescued(folder, keys, how):
+    """Only the last save can rescue our book once book.json has been replaced."""
     with open_copy(folder) as hymnal:
         hymnal.press("D", 1)
         hymnal.press(keys, 0.2)
@@ -135,7 +60,7 @@ def check_kept(folder, keys, how):
         assert lacks_first_hymn("book-ours-1.json")
 
 
-def check_kept_while_frozen(folder):
+def check_rescued_while_frozen(folder):
     with open_copy(folder) as hymnal:
         hymnal.press("D", 1)
         hymnal.freeze()
@@ -148,7 +73,7 @@ def check_kept_while_frozen(folder):
 
 import_book("sections", 25)
 import_book("one-section", 5000)
-check_kept_while_frozen("sections")
+check_rescued_while_frozen("sections")
 
 # These are the ways to keep it busy: a search, and keys that come faster than they're handled.
 for folder, keys in [
@@ -157,4 +82,4 @@ for folder, keys in [
     check_saved_soon(folder, keys)
     for how in [signal.SIGHUP, signal.SIGTERM]:
         check_stopped(folder, keys, how)
-        check_kept(folder, keys, how)
+        check_rescued(folder, keys, how)

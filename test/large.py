@@ -4,20 +4,16 @@ a terminal, and checks the spec's three rules against nothing but the list and t
 Then it has the program arrange large books, and checks the pins, the sections and the time.
 It does so again with tunes kept whole."""
 import csv
-import fcntl
 import filecmp
 import os
-import pty
 import random
 import re
-import select
-import struct
-import termios
 import time
+
+from on_terminal import DOWN, END, RIGHT, UP, Hymnal
 
 HYMNS = 5000
 PAGE_LINES = 40
-UP, DOWN, RIGHT, END = "\x1b[A", "\x1b[B", "\x1b[C", "\x1b[F"
 
 
 def write_list():
@@ -40,26 +36,12 @@ def write_list():
 
 
 def run(arguments, keys):
-    child, terminal = pty.fork()
-    if child == 0:
-        os.execve(os.environ["PROGRAM"], ["hymnal"] + arguments, {**os.environ, "TERM": "xterm"})
-    fcntl.ioctl(terminal, termios.TIOCSWINSZ, struct.pack("HHHH", 40, 120, 0, 0))
-    shown, deadline = b"", time.monotonic() + 50
-    while True:
-        if not select.select([terminal], [], [], max(deadline - time.monotonic(), 0))[0]:
-            os.kill(child, 9)
-            raise SystemExit("it took too long")
-        try:
-            output = os.read(terminal, 65536)
-        except OSError:  # This is how Linux reports that the program has closed its terminal.
-            break
-        if not output:
-            break
-        shown += output
-        if keys and b"quit" in shown:
-            os.write(terminal, keys.encode())
-            keys = ""
-    assert os.waitpid(child, 0)[1] == 0 and b"panic" not in shown, shown[-500:]
+    """Presses the keys, which have to end the program, and returns the plan."""
+    deadline = time.monotonic() + 50
+    with Hymnal(*arguments) as hymnal:
+        hymnal.press(keys)
+        exit_code = hymnal.exit_code(within=deadline - time.monotonic())
+    assert exit_code == 0 and b"panic" not in hymnal.shown, hymnal.shown[-500:]
     with open(f"{arguments[0]}/page-plan.txt", encoding="utf-8") as file:
         return file.read()
 
