@@ -1,17 +1,14 @@
-import ./book { Book, PageSetup }
 import ./orders { keeps_the_rules, sections }
-import ./samples { Pins, Sketch, SmallPage, sketched, with_pins }
+import ./samples { Pins, Sketch, SmallSetup, sketched, with_pins }
 import ./typesetter { blocks_of }
 
 test "any changes that are allowed keep the rules, and the layout is as if it were made afresh" (
   sketches: List<Sketch>,
   pins: Pins,
-  page_lines: SmallPage,
-  first_page: book.FirstPage,
-  keep_tunes_whole: Bool,
+  setup: SmallSetup,
   seed: u8,
 ) {
-  book = with_pins(sketched(sketches, PageSetup { page_lines, first_page, keep_tunes_whole }), pins)
+  book = with_pins(sketched(sketches, setup.page_setup()), pins)
   blocks = blocks_of(book)
   for (start, end) in sections(book) {
     var typesetter = Typesetter.new(book), rng = random.new(seed)

@@ -1,8 +1,7 @@
-import ./book { PageSetup }
 import ./form { Kind }
 import ./orders { endings, keeps_the_rules }
 import ./pieces { Piece }
-import ./samples { Sketch, SmallPage, sketched }
+import ./samples { Sketch, SmallSetup, sketched }
 
 type Step =
   | select(u8)
@@ -14,7 +13,7 @@ type Step =
   | add(Sketch)
   | retitle
   | remove
-  | set_up(SmallPage, book.FirstPage, keep_tunes_whole: Bool)
+  | set_up(SmallSetup)
   | undo
   | redo
 
@@ -95,8 +94,8 @@ fn App.take_step(edit self, step: Step, title: Str) {
       @remove_selected()
       if size > 0 { _ = expected.remove(from) }
     }
-    :set_up(page_lines, first_page, keep_tunes_whole) => {
-      setup = PageSetup { page_lines, first_page, keep_tunes_whole }
+    :set_up(typed) => {
+      setup = typed.page_setup()
       @submit(Form { ..Form.page_setup(@book(), from), typed: fields.from_setup(setup) })
     }
     :undo => return @undo()

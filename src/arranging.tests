@@ -1,9 +1,7 @@
 import ./orders { every_order, in_order, keeps_the_rules, own_order, renumbered_by }
-import ./samples { Pins, Sketch, book_of, hymn, reading, sketched, with_pins }
+import ./samples { Pins, SketchesUpTo, book_of, hymn, reading, sketched, with_pins }
 
-type FewSketches = List<Sketch> where it.size <= 5
-
-test "an order is accepted exactly if it keeps the rules" (sketches: FewSketches, pins: Pins) {
+test "an order is accepted exactly if it keeps the rules" (sketches: SketchesUpTo<5>, pins: Pins) {
   book = with_pins(sketched(sketches), pins)
   for order in every_order(book, 0, book.pieces.size) {
     if keeps_the_rules(book, order) {

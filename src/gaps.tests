@@ -1,7 +1,10 @@
 import ./book { PageSetup }
 import ./edition { Edition }
 import ./pieces { Tune }
-import ./samples { Sketch, SmallPage, book_of, hymn, reading, sketched, slane_16, whole_tunes }
+import ./samples {
+  PageLinesUpTo, Sketch, SketchesUpTo, SmallSetup, book_of, hymn, reading, sketched, slane_16,
+  whole_tunes,
+}
 
 test "the search for a gap goes round the book" {
   layout = Layout.of(book_of([hymn("a", 18), hymn("b", 20), hymn("c", 15), hymn("d", 15)]))
@@ -66,11 +69,9 @@ test "the gaps add up to the waste on the pages" (sketches: List<Sketch>, setup:
 
 test "going from gap to gap stops beside every page that has waste, and nowhere else" (
   sketches: List<Sketch>,
-  page_lines: SmallPage,
-  first_page: book.FirstPage,
-  keep_tunes_whole: Bool,
+  setup: SmallSetup,
 ) {
-  edition = Edition.of(sketched(sketches, PageSetup { page_lines, first_page, keep_tunes_whole }))
+  edition = Edition.of(sketched(sketches, setup.page_setup()))
   wasteful = edition.pages.filter(page => page.wasted > 0)
   var stops = Set<Int>(), selected: Size = 0
   for _ in sketches {
@@ -108,15 +109,11 @@ fn lands_in_a_gap(book: Book, from: Size, to: Size) -> Bool {
   Layout.of(moved).placements[to].last_page < next.first_page
 }
 
-type FewSketches = List<Sketch> where it.size <= 12
-
 test "a piece goes to the first gap that's found by trying every place" (
-  sketches: FewSketches,
-  page_lines: SmallPage,
-  first_page: book.FirstPage,
-  keep_tunes_whole: Bool,
+  sketches: SketchesUpTo<12>,
+  setup: SmallSetup,
 ) {
-  order = sketched(sketches, PageSetup { page_lines, first_page, keep_tunes_whole })
+  order = sketched(sketches, setup.page_setup())
   size = order.pieces.size
   for from in 0..size {
     places = List.filled_by(size - 1, step => Size((from + 1 + step) % size))
@@ -125,8 +122,8 @@ test "a piece goes to the first gap that's found by trying every place" (
 }
 
 test "filling a gap leaves the piece after it where it was, though tunes are kept whole" (
-  sketches: FewSketches,
-  page_lines: SmallPage,
+  sketches: SketchesUpTo<12>,
+  page_lines: PageLinesUpTo<16>,
 ) {
   book = sketched(sketches, PageSetup { page_lines, keep_tunes_whole: true })
   for from in 0..book.pieces.size {

@@ -1,5 +1,7 @@
 import ./pieces { Tune }
-import ./samples { Sketch, SmallPage, book_of, hymn, reading, sketched, small_pages, whole_tunes }
+import ./samples {
+  Sketch, SmallSetup, book_of, hymn, reading, sketched, small_pages, to_slane, whole_tunes,
+}
 
 // Returns the pages of each hymn, on pages of ten lines.
 fn pages_of(heights: [pieces.Lines], first_page: book.FirstPage = 2) -> Text {
@@ -31,40 +33,41 @@ test "readings take space but no number" {
   expect layout.placements[1].first_page == 3
 }
 
-fn to_slane(lines: pieces.Lines) -> Piece {
-  hymn("x", lines, tune: Tune { name: "Slane", lines: 4 })
-}
-
 // Returns each piece's height, and the position of the hymn whose tune it shares.
 fn sharing(order: [Piece]) -> List<(Size, Size?)> {
   Layout.of(book_of(order)).placements.map(placed => (placed.lines, placed.tune_from))
 }
 
 test "a tune is printed once on a spread, whatever comes between its hymns" {
-  expect sharing([to_slane(7), reading("r", 2), to_slane(7), to_slane(12)])
+  expect sharing([to_slane("x", 7, 4), reading("r", 2), to_slane("x", 7, 4), to_slane("x", 12, 4)])
     == [(7, none), (2, none), (3, 0), (8, 0)]
 }
 
 test "a lender is named by its number, which readings don't count toward" {
-  layout =
-    Layout.of(book_of([reading("r", 1), hymn("a", 1), reading("s", 1), to_slane(6), to_slane(6)]))
+  layout = Layout.of(book_of([
+    reading("r", 1),
+    hymn("a", 1),
+    reading("s", 1),
+    to_slane("x", 6, 4),
+    to_slane("x", 6, 4),
+  ]))
   expect [0, 1, 2, 3, 4].map(at => layout.lender_number(at)) == [none, none, none, none, 2]
 }
 
 test "a tune is printed again after a page turn" {
-  expect sharing([to_slane(12), to_slane(12)]) == [(12, none), (8, 0)]
-  expect sharing([to_slane(12), to_slane(13)]) == [(12, none), (13, none)]
-  expect sharing([to_slane(20), to_slane(5)]) == [(20, none), (5, none)]
+  expect sharing([to_slane("x", 12, 4), to_slane("x", 12, 4)]) == [(12, none), (8, 0)]
+  expect sharing([to_slane("x", 12, 4), to_slane("x", 13, 4)]) == [(12, none), (13, none)]
+  expect sharing([to_slane("x", 20, 4), to_slane("x", 5, 4)]) == [(20, none), (5, none)]
 }
 
 test "a different tune isn't shared" {
   other = hymn("y", 6, tune: Tune { name: "Hyfrydol", lines: 4 })
-  expect sharing([to_slane(6), other]) == [(6, none), (6, none)]
+  expect sharing([to_slane("x", 6, 4), other]) == [(6, none), (6, none)]
 }
 
 test "a hymn that crosses a turn neither lends its tune nor borrows one" {
-  expect sharing([to_slane(22), to_slane(6)]) == [(22, none), (6, none)]
-  expect sharing([to_slane(6), to_slane(22)]) == [(6, none), (22, none)]
+  expect sharing([to_slane("x", 22, 4), to_slane("x", 6, 4)]) == [(22, none), (6, none)]
+  expect sharing([to_slane("x", 6, 4), to_slane("x", 22, 4)]) == [(6, none), (22, none)]
 }
 
 // Returns the gap before the last piece, and the page and the line where it starts.
@@ -74,36 +77,33 @@ fn last_start(order: [Piece], setup: PageSetup = whole_tunes) -> (Int, Int, Int)
   (layout.gap_before(at), placed.first_page, placed.start.line % setup.page_lines + 1)
 }
 
-fn with_tune(lines: pieces.Lines, tune_lines: pieces.Lines = 16) -> Piece {
-  hymn("B", lines, tune: Tune { name: "Slane", lines: tune_lines })
-}
-
 test "a tune that's kept whole starts the next page, unless it fits exactly" {
-  expect last_start([hymn("A", 24), with_tune(35)]) == (0, 2, 25)
-  expect last_start([hymn("A", 25), with_tune(35)]) == (15, 3, 1)
-  expect last_start([hymn("A", 25), with_tune(35)], PageSetup { first_page: 2 }) == (0, 2, 26)
+  expect last_start([hymn("A", 24), to_slane("B", 35, 16)]) == (0, 2, 25)
+  expect last_start([hymn("A", 25), to_slane("B", 35, 16)]) == (15, 3, 1)
+  expect last_start([hymn("A", 25), to_slane("B", 35, 16)], PageSetup { first_page: 2 })
+    == (0, 2, 26)
 }
 
 test "a reading, a hymn with no tune and one whose tune is left out aren't moved down" {
-  expect last_start([with_tune(30), with_tune(35)]) == (0, 2, 31)
+  expect last_start([to_slane("B", 30, 16), to_slane("B", 35, 16)]) == (0, 2, 31)
   expect last_start([hymn("A", 30), each(hymn("B", 35), reading("B", 35))]) == (0, 2, 31)
 }
 
 test "a tune as tall as a page is kept whole, but a taller one isn't" {
-  expect last_start([hymn("A", 1), with_tune(41, tune_lines: 40)]) == (79, 4, 1)
-  expect last_start([hymn("A", 30), with_tune(50, tune_lines: each(41, 45))]) == (0, 2, 31)
+  expect last_start([hymn("A", 1), to_slane("B", 41, 40)]) == (79, 4, 1)
+  expect last_start([hymn("A", 30), to_slane("B", 50, each(41, 45))]) == (0, 2, 31)
 }
 
 test "a hymn that's moved down for its tune doesn't cross a turn for it" {
-  expect last_start([hymn("A", 30), with_tune(40)]) == (10, 3, 1)
-  expect last_start([hymn("A", 30), with_tune(each(41, 50, 80))]) == (50, 4, 1)
+  expect last_start([hymn("A", 30), to_slane("B", 40, 16)]) == (10, 3, 1)
+  expect last_start([hymn("A", 30), to_slane("B", each(41, 50, 80), 16)]) == (50, 4, 1)
 }
 
 test "a hymn that's taller than a spread keeps its tune whole, with as few turns as it can" {
-  expect last_start([hymn("A", 30), with_tune(120)]) == (10, 3, 1)
-  expect last_start([hymn("A", 30), with_tune(121)]) == (50, 4, 1)
-  expect last_start([hymn("A", 64), with_tune(85)]) == (0, 3, 25)
-  expect last_start([hymn("A", 65), with_tune(85)]) == (15, 4, 1)
+  expect last_start([hymn("A", 30), to_slane("B", 120, 16)]) == (10, 3, 1)
+  expect last_start([hymn("A", 30), to_slane("B", 121, 16)]) == (50, 4, 1)
+  expect last_start([hymn("A", 64), to_slane("B", 85, 16)]) == (0, 3, 25)
+  expect last_start([hymn("A", 65), to_slane("B", 85, 16)]) == (15, 4, 1)
 }
 
 // A slow typesetter, which writes down the page that each line of the book is on. It tries a piece
@@ -156,13 +156,8 @@ fn turns_in(page_of_line: [Int]) -> Int {
   turns
 }
 
-test "it agrees with a slow typesetter" (
-  sketches: List<Sketch>,
-  page_lines: SmallPage,
-  first_page: book.FirstPage,
-  keep_tunes_whole: Bool,
-) {
-  layout = Layout.of(sketched(sketches, PageSetup { page_lines, first_page, keep_tunes_whole }))
+test "it agrees with a slow typesetter" (sketches: List<Sketch>, setup: SmallSetup) {
+  layout = Layout.of(sketched(sketches, setup.page_setup()))
   places = layout.placements.map(
     placed => (Int(placed.first_page), Int(placed.last_page), Int(placed.lines))
   )

@@ -1,6 +1,6 @@
 import ./book { Book, PageSetup }
 import ./pieces { Piece, Tune }
-import ./samples { Sketch, book_of, hymn, reading, sketched, whole_tunes }
+import ./samples { SetupUpTo, Sketch, book_of, hymn, reading, sketched, to_slane, whole_tunes }
 
 test "the whole document" {
   helmsley = Tune { name: "Helmsley", lines: 4 }
@@ -53,10 +53,6 @@ test "the whole document" {
     Lo, he comes      1     2
 
     """
-}
-
-fn to_slane(first_line: Str, lines: pieces.Lines, tune_lines: pieces.Lines) -> Piece {
-  hymn(first_line, lines, tune: Tune { name: "Slane", lines: tune_lines })
 }
 
 fn plan_rows(book: Book) -> List<Text> {
@@ -251,15 +247,11 @@ fn rows_of(section: Str) -> List<Text> {
   section.lines().filter(row => not row.is_blank()).map(row => row.words().list().join(" "))
 }
 
-type RoomyPage = Int where 10 <= it <= 40
-
 test "the document keeps every rule, to someone who has only it and the book" (
   sketches: List<Sketch>,
-  page_lines: RoomyPage,
-  first_page: book.FirstPage,
-  keep_tunes_whole: Bool,
+  setup: SetupUpTo<40>,
 ) {
-  check_document(sketched(sketches, PageSetup { page_lines, first_page, keep_tunes_whole }))
+  check_document(sketched(sketches, setup.page_setup()))
 }
 
 test "it does so for tunes that are shared after readings, and for the tallest hymn" {

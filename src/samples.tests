@@ -1,5 +1,5 @@
 // Books for the other tests to use.
-import ./book { Book, PageSetup }
+import ./book { Book, FirstPage, PageSetup }
 import ./pieces { Hymn, Lines, Piece, Reading, Tune }
 
 pub fn hymn(first_line: Str, lines: Lines, theme: Str = "Praise", tune: Tune? = none) -> Piece {
@@ -17,6 +17,10 @@ pub const small_pages = PageSetup { page_lines: 10, first_page: 2 }
 pub const whole_tunes = PageSetup { page_lines: 40, first_page: 2, keep_tunes_whole: true }
 
 pub const slane_16 = Tune { name: "Slane", lines: 16 }
+
+pub fn to_slane(first_line: Str, lines: Lines, tune_lines: Lines) -> Piece {
+  hymn(first_line, lines, tune: Tune { name: "Slane", lines: tune_lines })
+}
 
 pub fn book_of(pieces: [Piece], setup: PageSetup = small_pages) -> Book {
   var book = Book.new(setup)
@@ -36,13 +40,33 @@ pub fn titles(book: Book) -> Text { book.pieces.map(piece => piece.title()).join
 pub type Theme = advent | easter | harvest
 pub type TuneName = hyfrydol | slane
 pub type ShortLines = Int where 1 <= it <= 14
-pub type SmallPage = Int where 10 <= it <= 16
+
+pub type PageLinesUpTo<most> = Int where 10 <= it <= most
+
+// A PageSetup whose pages are short enough for generated pieces to fill.
+pub data SetupUpTo<most> {
+  page_lines: PageLinesUpTo<most>,
+  first_page: FirstPage,
+  keep_tunes_whole: Bool,
+}
+
+pub type SmallSetup = SetupUpTo<16>
+
+pub fn SetupUpTo.page_setup(self) -> PageSetup {
+  PageSetup {
+    page_lines: @page_lines,
+    first_page: @first_page,
+    keep_tunes_whole: @keep_tunes_whole,
+  }
+}
 
 pub type Sketch =
   | hymn(theme: Theme, words: ShortLines, tune: (TuneName, ShortLines)?)
   | usual_hymn(theme: Theme, words: ShortLines, tune: TuneName)  // in the tune's 3-line setting
   | long_hymn(theme: Theme, words: ShortLines, tune: TuneName)
   | reading(ShortLines)
+
+pub type SketchesUpTo<most> = List<Sketch> where it.size <= most
 
 pub fn Sketch.piece(self, title: Str) -> Piece {
   match self {

@@ -5,7 +5,8 @@ import ./orders {
 }
 import ./pieces { Tune }
 import ./samples {
-  Pins, Sketch, SmallPage, book_of, hymn, pinned, reading, sketched, whole_tunes, with_pins,
+  Pins, Sketch, SketchesUpTo, SmallSetup, book_of, hymn, pinned, reading, sketched, whole_tunes,
+  with_pins,
 }
 
 // Holds the order against every other that changes the positions from `start` up to `end`.
@@ -17,17 +18,12 @@ fn expect_shortest(book: Book, start: Size, end: Size, found: [Size]) {
   expect scores[chosen].0 < endings(book, end) or found == own_order(book)
 }
 
-type FewSketches = List<Sketch> where it.size <= 7
-type SomeSketches = List<Sketch> where it.size <= 12
-
 test "a section of up to seven gets the shortest order, with the fewest renumbered" (
-  sketches: SomeSketches,
+  sketches: SketchesUpTo<12>,
   pins: Pins,
-  page_lines: SmallPage,
-  first_page: book.FirstPage,
-  keep_tunes_whole: Bool,
+  setup: SmallSetup,
 ) {
-  book = with_pins(sketched(sketches, PageSetup { page_lines, first_page, keep_tunes_whole }), pins)
+  book = with_pins(sketched(sketches, setup.page_setup()), pins)
   for (start, end) in sections(book) {
     if end - start <= 7 {
       expect_shortest(book, start, end, for_section(book, start, end))
@@ -35,14 +31,8 @@ test "a section of up to seven gets the shortest order, with the fewest renumber
   }
 }
 
-test "so does a book of up to seven" (
-  sketches: FewSketches,
-  pins: Pins,
-  page_lines: SmallPage,
-  first_page: book.FirstPage,
-  keep_tunes_whole: Bool,
-) {
-  book = with_pins(sketched(sketches, PageSetup { page_lines, first_page, keep_tunes_whole }), pins)
+test "so does a book of up to seven" (sketches: SketchesUpTo<7>, pins: Pins, setup: SmallSetup) {
+  book = with_pins(sketched(sketches, setup.page_setup()), pins)
   if sections(book).first() is some((start, _)) {
     expect_shortest(book, start, book.pieces.size, for_book(book))
   } else {
@@ -105,20 +95,13 @@ test "a long section doesn't end earlier at the cost of the next one's tune" {
   expect for_section(book, 0, 9) == own_order(book) and for_book(book) == own_order(book)
 }
 
-type ManySketches = List<Sketch> where it.size <= 24
-
 test "a longer book keeps the rules, and ends no later" (
   first: Sketch,
-  rest: ManySketches,
+  rest: SketchesUpTo<24>,
   pins: Pins,
-  page_lines: SmallPage,
-  first_page: book.FirstPage,
-  keep_tunes_whole: Bool,
+  setup: SmallSetup,
 ) {
-  book = with_pins(
-    sketched([first] + rest, PageSetup { page_lines, first_page, keep_tunes_whole }),
-    pins,
-  )
+  book = with_pins(sketched([first] + rest, setup.page_setup()), pins)
   (order, size) = (for_book(book), book.pieces.size)
   expect keeps_the_rules(book, order)
   expect endings(in_order(book, order), size) <= endings(book, size)

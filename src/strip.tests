@@ -1,7 +1,7 @@
 import ./book { PageSetup }
 import ./layout { Layout }
 import ./pieces { Piece, Tune }
-import ./samples { Sketch, SmallPage, book_of, hymn, reading, sketched }
+import ./samples { Sketch, SmallSetup, book_of, hymn, reading, sketched }
 
 fn drawn(pieces: [Piece], selected: Size, size: (Int, Int)) -> Text {
   var frame = Frame.new(size)
@@ -62,13 +62,11 @@ fn blank_lines(layout: Layout) -> Map<Int, Int> {
 test "each spread is drawn with its page numbers, and the lines that are blank on it" (
   first: Sketch,
   rest: List<Sketch>,
-  page_lines: SmallPage,
-  first_page: book.FirstPage,
-  keep_tunes_whole: Bool,
+  setup: SmallSetup,
 ) {
-  edition =
-    Edition.of(sketched([first] + rest, PageSetup { page_lines, first_page, keep_tunes_whole }))
+  edition = Edition.of(sketched([first] + rest, setup.page_setup()))
   blank = blank_lines(edition.layout)
+  first_page = setup.first_page
   spreads = (first_page + blank.size - 1) / 2 - first_page / 2 + 1
   var frame = Frame.new((spreads * 16, 7))
   draw(edit frame, edition, 0)

@@ -1,6 +1,5 @@
-import ./book { PageSetup }
 import ./layout { Layout }
-import ./samples { Sketch, SmallPage, book_of, hymn, reading, sketched }
+import ./samples { Sketch, SmallSetup, book_of, hymn, reading, sketched }
 
 test "a block knows its section and the hymns before it" {
   blocks = blocks_of(book_of([
@@ -17,11 +16,9 @@ test "a block knows its section and the hymns before it" {
 
 test "it gives each piece the room that the layout does, even after going back to a mark" (
   sketches: List<Sketch>,
-  page_lines: SmallPage,
-  first_page: book.FirstPage,
-  keep_tunes_whole: Bool,
+  setup: SmallSetup,
 ) {
-  layout = Layout.of(sketched(sketches, PageSetup { page_lines, first_page, keep_tunes_whole }))
+  layout = Layout.of(sketched(sketches, setup.page_setup()))
   blocks = blocks_of(layout.book)
   for marked in 0..blocks.size {
     var typesetter = Typesetter.new(layout.book)
