@@ -109,16 +109,41 @@ fn lands_in_a_gap(book: Book, from: Size, to: Size) -> Bool {
   Layout.of(moved).placements[to].last_page < next.first_page
 }
 
-test "a piece goes to the first gap that's found by trying every place" (
+// Tries each piece at every place in turn. It has to land in a gap, and leave a different book.
+fn expect_first_gaps(book: Book) {
+  size = book.pieces.size
+  for from in 0..size {
+    places = List.filled_by(size - 1, step => Size((from + 1 + step) % size))
+    expect next_gap_for(book, from) == places.first_where(to => {
+      var moved = copy book
+      _ = moved.move(from, to)
+      moved != book and lands_in_a_gap(book, from, to)
+    })
+  }
+}
+
+test "a piece goes to the first gap in which the book would be different" (
   sketches: SketchesUpTo<12>,
   setup: SmallSetup,
 ) {
-  order = sketched(sketches, setup.page_setup())
-  size = order.pieces.size
-  for from in 0..size {
-    places = List.filled_by(size - 1, step => Size((from + 1 + step) % size))
-    expect next_gap_for(order, from) == places.first_where(to => lands_in_a_gap(order, from, to))
+  expect_first_gaps(sketched(sketches, setup.page_setup()))
+}
+
+// With so few pieces to choose from, neighbors are often identical.
+type Stock = amen | pinned_amen | chorus | long_hymn
+
+fn Stock.piece(self) -> pieces.Piece {
+  match self {
+    :amen => reading("Amen", 2)
+    :pinned_amen => samples.pinned(reading("Amen", 2))
+    :chorus => hymn("Chorus", 3)
+    :long_hymn => hymn("Long", 14)
   }
+}
+
+test "so it does among identical pieces" (stock: List<Stock>, first_page: book.FirstPage) {
+  order = stock.first_items(12).map(it => it.piece())
+  expect_first_gaps(book_of(order, PageSetup { page_lines: 10, first_page }))
 }
 
 test "filling a gap leaves the piece after it where it was, though tunes are kept whole" (
@@ -141,33 +166,4 @@ test "a hymn in a gap doesn't bring in the next by lending it a shorter setting"
   expect next_gap_for(book, 2) == 1
   _ = book.move(2, 1)
   expect Layout.of(book).placements[2].first_page == 4
-}
-
-// With so few pieces to choose from, neighbors are often identical.
-type Stock = amen | pinned_amen | chorus | long_hymn
-
-fn Stock.piece(self) -> pieces.Piece {
-  match self {
-    :amen => reading("Amen", 2)
-    :pinned_amen => samples.pinned(reading("Amen", 2))
-    :chorus => hymn("Chorus", 3)
-    :long_hymn => hymn("Long", 14)
-  }
-}
-
-test "among identical pieces, it goes to the first gap in which the book would be different" (
-  stock: List<Stock>,
-  first_page: book.FirstPage,
-) {
-  order =
-    book_of(stock.first_items(12).map(it => it.piece()), PageSetup { page_lines: 10, first_page })
-  size = order.pieces.size
-  for from in 0..size {
-    places = List.filled_by(size - 1, step => Size((from + 1 + step) % size))
-    expect next_gap_for(order, from) == places.first_where(to => {
-      var moved = copy order
-      _ = moved.move(from, to)
-      moved != order and lands_in_a_gap(order, from, to)
-    })
-  }
 }
