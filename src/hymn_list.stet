@@ -6,11 +6,17 @@ import ./book { Book }
 import ./fields { Field, Names, Typed }
 import ./pieces { Piece }
 
-const required_columns = [Field.first_line, Field.theme, Field.lines]
-
-const known_headings: [Str] = [
-  "first_line", "theme", "lines", "tune", "tune_lines", "kind", "pinned",
-]
+// The columns that are read. Any others are ignored. A cell is typed into the column's field of a
+// hymn's form, if it has one.
+table Column | label: Str   | is_required: Bool | field: Field? {
+  first_line | "First line" | true              | Field.first_line
+  theme      | "Theme"      | true              | Field.theme
+  lines      | "Lines"      | true              | Field.lines
+  tune       | "Tune"       | false             | Field.tune
+  tune_lines | "Tune lines" | false             | Field.tune_lines
+  kind       | "Kind"       | false             | none
+  pinned     | "Pinned"     | false             | none
+}
 
 pub data Problem { line: Size, message: Text }
 
@@ -24,13 +30,12 @@ data Row { piece: Piece, theme_key: Text? }
 pub fn read(text: Str) -> Book {
   // A named reader would refuse a repeated heading, even on a column that's ignored.
   var rows = csv.reader(text, csv.guess_separator(text))
-  headings: List<Text> = if rows.next() { rows.row.map(cell => keyword(cell)) } else { [] }
-  check_headings(headings)
+  columns = parse_headings(if rows.next() { rows.row.map(cell => keyword(cell)) } else { [] })
 
   var listed = List<Row>(), names = Names.of(Book.new())
   while rows.next() {
     if rows.row.all(cell => unicode.trim(cell).is_empty()) { continue }
-    row = parse_row(rows, headings, names) catch fields.Mistake(mistake) {
+    row = parse_row(rows, columns, names) catch fields.Mistake(mistake) {
       fail Problem { line: rows.line, message: mistake.message() }
     }
 
@@ -38,12 +43,12 @@ pub fn read(text: Str) -> Book {
     listed.push(row)
   }
 
-  arrange(listed)
+  group_by_theme(listed)
 }
 
 // Sections come in the order that their themes first appear, and keep the list's order inside. A
 // reading whose theme no hymn has goes in the last section so far.
-fn arrange(rows: [Row]) -> Book {
+fn group_by_theme(rows: [Row]) -> Book {
   sung = Set.of(rows.filter(row => row.piece is :hymn(_)).filter_map(row => row.theme_key))
 
   // The first of these is for the readings that come before any section.
@@ -70,26 +75,32 @@ fn arrange(rows: [Row]) -> Book {
 // Turns " First  line" into "first_line".
 fn keyword(cell: Str) -> Text { unicode.words(cell).join("_").lower_ascii() }
 
-fn check_headings(headings: [Text]) {
-  if required_columns.first_where(field => not headings.has(field.name)) is some(missing) {
+// Returns each heading's column, or none if it's ignored.
+fn parse_headings(headings: [Text]) -> List<Column?> {
+  columns = headings.map(heading => Column.from_name(heading))
+  if Column.all.first_where(column => column.is_required and not columns.has(column))
+      is some(missing) {
     fail Problem { line: 1, message: "There's no column called {missing.label}." }
   }
 
-  if known_headings.any(known => headings.count(heading => heading == known) > 1) {
+  if Column.all.any(column => columns.count(found => found == column) > 1) {
     fail csv.ParseError { line: 1, kind: :duplicate_column }
   }
+
+  columns
 }
 
-fn parse_row(rows: csv.Reader, headings: [Text], names: Names) -> Row {
-  if rows.row.size != headings.size {
+fn parse_row(rows: csv.Reader, columns: [Column?], names: Names) -> Row {
+  if rows.row.size != columns.size {
     fail csv.ParseError { line: rows.line, kind: :wrong_cell_count }
   }
 
   var typed = Map<Field, Text>(), kind = "", pin = ""
-  for at, heading in headings {
-    if heading == "kind" { kind = keyword(rows.row[at]) }
-    if heading == "pinned" { pin = keyword(rows.row[at]) }
-    if Field.from_name(heading) is some(field) { typed[field] = rows.row[at] }
+  for at, found in columns {
+    column = found else continue
+    if column.field is some(field) { typed[field] = rows.row[at] }
+    if column is :kind { kind = keyword(rows.row[at]) }
+    if column is :pinned { pin = keyword(rows.row[at]) }
   }
 
   piece = match kind {
