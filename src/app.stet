@@ -9,9 +9,10 @@ import ./gaps
 import ./layout { Layout, Placement, end_of_all }
 import ./search
 
-pub data Search { query: Text = "", selected: Size = 0 }
+// What has been typed into the index, and which of the hymns that it found is selected.
+pub data IndexQuery { text: Text = "", selected: Size = 0 }
 
-pub type Screen = order | index(Search) | form(Form) | help
+pub type Screen = order | index(IndexQuery) | form(Form) | help
 
 // How things stood when a piece was picked up.
 data Origin { edition: Frozen<Edition>, selected: Size }
@@ -29,7 +30,7 @@ pub type App {
   past: List<Version> = [],
   undone: List<Version> = [],
   // A message for the status line, until the next key.
-  pub notice: Text = "",
+  pub readonly notice: Text = "",
 }
 
 pub fn App.new(take book: Book) -> App { App { edition: Frozen.of(Edition.of(book)) } }
@@ -37,6 +38,11 @@ pub fn App.new(take book: Book) -> App { App { edition: Frozen.of(Edition.of(boo
 pub fn App.book(self) -> read Book { @edition.layout.book }
 
 pub fn App.current(self) -> read Placement? { @edition.layout.placements.get(@selected) }
+
+// There's one notice at a time, so this replaces any other.
+fn App.notify(edit self, take message: Text) { @notice = message }
+
+pub fn App.clear_notice(edit self) { @notice.clear() }
 
 fn App.show(edit self, take book: Book, selected: Size) {
   @edition = Frozen.of(Edition.of(book))
@@ -58,13 +64,13 @@ fn App.remember(edit self, take version: Version) {
 }
 
 pub fn App.undo(edit self) {
-  version = @past.pop() else return @notice.add("There's nothing to undo.")
+  version = @past.pop() else return @notify("There's nothing to undo.")
   @undone.push(@version())
   @show(version.book.value, version.selected)
 }
 
 pub fn App.redo(edit self) {
-  version = @undone.pop() else return @notice.add("There's nothing to redo.")
+  version = @undone.pop() else return @notify("There's nothing to redo.")
   @past.push(@version())
   @show(version.book.value, version.selected)
 }
@@ -86,7 +92,7 @@ pub fn App.go_to(edit self, position: Size) {
 
   var book = copy @book()
   reached = book.move(@selected, position)
-  if reached != position { @notice = "A hymn stays in its section." }
+  if reached != position { @notify("A hymn stays in its section.") }
   @show(book, reached)
 }
 
@@ -138,14 +144,14 @@ pub fn App.move_section(edit self, direction: Direction) {
   if book.move_section(@selected, direction) is some(position) {
     @change_to(book, position)
   } else {
-    @notice = "There's no section to swap with."
+    @notify("There's no section to swap with.")
   }
 }
 
 pub fn App.go_to_gap(edit self) {
   claim is_reordered(@book(), (old self).book())
 
-  position = gaps.next_gap(@edition.layout, @selected) else return @notice.add("There's no gap.")
+  position = gaps.next_gap(@edition.layout, @selected) else return @notify("There's no gap.")
   @go_to(position)
 }
 
@@ -155,11 +161,11 @@ pub fn App.fill_gap(edit self) {
   if @current() is none { return }
   var book = copy @book()
   gap = gaps.next_gap_for(book, @selected)
-    else return @notice.add("No other gap that it may go to is big enough.")
+    else return @notify("No other gap that it may go to is big enough.")
   position = book.move(@selected, gap)
   before = @edition.wasted_lines()
   @change_to(book, position)
-  @notice = "Moved into a gap. The waste was {before}, and is now {@edition.wasted_lines()}."
+  @notify("Moved into a gap. The waste was {before}, and is now {@edition.wasted_lines()}.")
 }
 
 pub fn App.toggle_pin(edit self) {
@@ -182,7 +188,7 @@ pub fn App.arrange_section(edit self) {
 
   if @current() is none { return }
   (start, end) =
-    @book().section_at(@selected) else return @notice.add("This reading isn't in a section.")
+    @book().section_at(@selected) else return @notify("This reading isn't in a section.")
   book = @book()
   @arrange(cores.compute(() => search.for_section(book, start, end)) else return, end)
 }
@@ -202,13 +208,15 @@ fn App.arrange(edit self, order: [Size], end: Size) {
   before = @edition
   book = arranging.arranged(@book(), order) else panic("the search keeps to the rules")
   if not arranging.is_shorter(Layout.of(book), before.layout, end) {
-    return @notice.add("No shorter order was found.")
+    return @notify("No shorter order was found.")
   }
 
   @change_to(book, order.find(@selected) else panic("an order has every position"))
-  @notice = "Arranged. Pages: {before.pages.size} to {@edition.pages.size}. "
-    + "Wasted lines: {before.wasted_lines()} to {@edition.wasted_lines()}. "
-    + "Renumbered: {arranging.renumbered(@edition.layout, before.layout, order)}."
+  @notify(
+    "Arranged. Pages: {before.pages.size} to {@edition.pages.size}. "
+      + "Wasted lines: {before.wasted_lines()} to {@edition.wasted_lines()}. "
+      + "Renumbered: {arranging.renumbered(@edition.layout, before.layout, order)}."
+  )
 }
 
 pub fn App.edit_selected(edit self) {
@@ -243,7 +251,7 @@ pub fn App.remove_selected(edit self) {
   }
 
   placed = @current() else return
-  @notice = "Removed “{placed.piece.title()}”. Press u to bring it back."
+  @notify("Removed “{placed.piece.title()}”. Press u to bring it back.")
   var book = copy @book()
   book.remove(@selected)
   @change_to(book, min(@selected, max(book.pieces.size - 1, 0)))

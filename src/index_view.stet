@@ -1,6 +1,6 @@
 // The screen that shows the index of first lines, and finds a hymn in it.
 import extra/term_ui as ui
-import ./app { App, Search }
+import ./app { App }
 import ./first_lines
 
 const columns = [
@@ -13,17 +13,17 @@ const columns = [
 pub fn show(edit app: App) {
   edition = app.edition
   var chosen: Size? = none, is_closed = false
-  if edit app.screen is :index(search) {
+  if edit app.screen is :index(query) {
     ui.panel("Index of first lines", height: :fill, () => {
       hint = "Type a number, or words of a first line or a tune"
-      is_entered = ui.text_input("search", edit search.query, placeholder: hint)
-      if ui.has_changed("query", search.query) { search.selected = 0 }
-      found = first_lines.search(edition.index, edition.layout, search.query)
-      search.selected = ui.table_list(
+      is_entered = ui.text_input("search", edit query.text, placeholder: hint)
+      if ui.has_changed("query", query.text) { query.selected = 0 }
+      found = first_lines.search(edition.index, edition.layout, query.text)
+      query.selected = ui.table_list(
         "index",
         columns,
         found.size,
-        search.selected,
+        query.selected,
         takes_focus: false,
         (row, column) => {
           entry = found[row]
@@ -37,7 +37,7 @@ pub fn show(edit app: App) {
           ui.label(text, align: columns[column].align)
         },
       )
-      if is_entered { chosen = found.get(search.selected)?.position }
+      if is_entered { chosen = found.get(query.selected)?.position }
       is_closed = ui.is_pressed(:escape)
     })
   }

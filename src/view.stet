@@ -1,7 +1,7 @@
 // What the screen shows, and what each key does.
 import extra/term_ui as ui
 import extra/tui { Style }
-import ./app { App, Search }
+import ./app { App, IndexQuery }
 import ./backups { Backup }
 import ./form { Form }
 import ./form_view
@@ -30,7 +30,7 @@ pub data Warnings { backup: Backup? = none, save_failure: Text? = none }
 // This runs several times for each key, so it changes the state only inside a handler.
 pub fn show(edit app: App, warnings: Warnings) {
   ui.intercept_keys(_ => {
-    app.notice.clear()
+    app.clear_notice()
     false
   })
 
@@ -70,7 +70,7 @@ fn order_screen(edit app: App) {
   if ui.is_pressed(:left) { app.turn_page(:earlier) }
   if ui.is_pressed(:right) { app.turn_page(:later) }
   if ui.is_pressed(:char('i'), help: "index") or ui.is_pressed(:char('/')) {
-    app.screen = :index(Search {})
+    app.screen = :index(IndexQuery {})
   }
 
   if ui.is_pressed(:char('?'), help: "keys") { app.screen = :help }

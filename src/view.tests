@@ -578,7 +578,7 @@ test "whatever is pressed, themes stay together and it can all be undone" (
   }
 
   desk.app.put_down()
-  desk.app.notice.clear()
+  desk.app.clear_notice()
   while desk.app.notice.is_empty() { desk.app.undo() }
   expect desk.app.book() == sample()
 }
