@@ -11,9 +11,14 @@ pub const max_first_page = 9999
 pub type PageLines = Int where min_page_lines <= it <= max_lines
 pub type FirstPage = Int where 1 <= it <= max_first_page
 
+// A new book has these, and so does a book.json that leaves them out. So changing one would change
+// how such a file is read.
+const default_page_lines = 40
+const default_first_page = 1
+
 pub data PageSetup {
-  page_lines: PageLines = 40,
-  first_page: FirstPage = 1,
+  page_lines: PageLines = default_page_lines,
+  first_page: FirstPage = default_first_page,
   keep_tunes_whole: Bool = false,
 }
 
@@ -54,10 +59,11 @@ data SavedBook { setup: SavedSetup, pieces: List<Frozen<Piece>> }
 
 SavedBook is Json { is_saved = true }
 
-// Only a yes is saved, so a book that doesn't keep its tunes whole is written as it always was.
+// The "setup" in book.json. Both numbers are always written. "keep_tunes_whole" is written only if
+// it's true, and is false if it's left out.
 data SavedSetup {
-  page_lines: PageLines = 40,
-  first_page: FirstPage = 1,
+  page_lines: PageLines = default_page_lines,
+  first_page: FirstPage = default_first_page,
   keep_tunes_whole: Bool? = none,
 }
 

@@ -133,7 +133,7 @@ test "any names read back as they were saved" (pieces: List<Piece>, setup: PageS
   expect Book.from_json(book.to_json()) == book
 }
 
-test "book.json is written as it always was" {
+test "book.json has just these members, if nothing is pinned and tunes aren't kept whole" {
   saved = """
     \{
       "setup": \{

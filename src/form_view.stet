@@ -2,6 +2,7 @@
 import extra/term_ui as ui
 import ./app { App }
 import ./fields { Field }
+import ./form { Kind }
 
 table hint(field: Field) -> Str {
   :lines            => "its whole height, with any tune"
@@ -12,16 +13,22 @@ table hint(field: Field) -> Str {
   else              => ""
 }
 
+// The page setup needs room for "Keep tunes whole" and two spaces. The other forms have shorter
+// labels, and leave more of the row for a long first line or title.
+table label_columns(kind: Kind) -> Size {
+  :page_setup       => 18
+  :hymn or :reading => 14
+}
+
 pub fn show(edit app: App) {
   :form(opened) = app.screen else return
   title = opened.title()
-  label_columns = if opened.kind is :page_setup { 18 } else { 14 }
   ui.dialog("form", title, width: :fixed(64), () => {
     var is_entered = false
     if edit app.screen is :form(form) {
       for field in form.fields() {
         ui.row(() => {
-          ui.label(field.label, width: :fixed(label_columns))
+          ui.label(field.label, width: :fixed(label_columns(form.kind)))
           edit value = form.typed.get_or_insert(field, "")
           if ui.text_input(field.name, edit value, placeholder: hint(field)) { is_entered = true }
         })

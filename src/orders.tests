@@ -1,5 +1,6 @@
-// The rules for arranging, worked out slowly from the ticket's words. An order lists a book's
-// positions as they should now come.
+// The rules for arranging that README.md and NOTES.md give, worked out slowly. This shares no code
+// with arranging.stet or the search, so that it can check them. An order lists a book's positions
+// as they should now come.
 import ./book { Book }
 import ./layout { Layout }
 import ./samples { book_of }

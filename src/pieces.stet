@@ -28,7 +28,8 @@ pub data Reading { title: Label, lines: Lines, pinned: Bool = false }
 
 pub type Piece = hymn(Hymn) | reading(Reading)
 
-// Only a pin is saved, and not the lack of one, so a book with no pins is written as it always was.
+// In book.json, a piece's "kind" is "hymn" or "reading". "pinned" is written only if it's true, and
+// "tune" only if there is one.
 pub Hymn is Json { omits_defaults = true }
 pub Reading is Json { omits_defaults = true }
 pub Piece is Json { tag = :member("kind") }
