@@ -97,3 +97,25 @@ test "O saves eight pages of the example" {
     )
   })
 }
+
+const readme: [u8] = embed "../README.md"
+const short_list: [u8] = embed "../examples/short-list.csv"
+
+fn expect_in_readme(block: [u8]) { expect readme.contains(concat(["```\n", block, "```\n"])) }
+
+test "the example in README.md runs as it's shown" {
+  with_book(() => {
+    expect_in_readme(short_list)
+    write_file("list.csv", short_list)
+    program = start_hymnal("new --import list.csv")
+    expect_in_readme(screen(program).lines()[..11].map(row => "{row.trim_end()}\n").join(""))
+
+    program.type_text("O")
+    notice = "Arranged. Pages: 9 to 6. Wasted lines: 80 to 6. Renumbered: 2."
+    expect becomes_true(1s, () => screen(program).contains(notice))
+    expect_in_readme("{notice}\n")
+
+    quit(program)
+    expect_in_readme(read_file("new/page-plan.txt") else panic("no plan"))
+  })
+}
