@@ -64,6 +64,7 @@ pub type Whereabouts = in_book_file | in_own_file(name: Text) | in_no_file
 pub fn rescue(folder: Path, book: Book) -> Whereabouts {
   claim if result is :in_book_file { is_in_book_file(_, book) returned true }
   claim if result is :in_own_file(_) { io.save_new returned _ }
+  claim if result is :in_no_file { free_name(_, _) failed or io.save_new failed }
   claim never uses files except [files.read, io.save_new]
 
   if is_in_book_file(folder, book) { return :in_book_file }
